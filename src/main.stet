@@ -1,0 +1,58 @@
+// makegood --listen HOST:PORT --zone NAME [--data DIR]
+//
+// Delivers commercials to broadcast breaks, and finds another break for each one that's missed.
+// README.md describes the protocol.
+import cli
+import net
+import system
+import tasks
+import tzdata
+import server/config
+import server/listener
+import server/rules
+import server/saved_state
+import ./state { database }
+import ./talk
+
+data Options is cli.Cli {
+  listen: net.Address,  // where clients connect
+  zone: Text,           // the channel's time zone, such as America/New_York
+  data: cli.File?,      // the folder that holds the queue (data by default)
+}
+
+// Saves the zone, so that a restart with another can't shift every contract's hours.
+fn set_zone(name: Str) {
+  if tzdata.load(name) is none {
+    fail config.exit_error(2, "there's no time zone named {name}")
+  }
+
+  saved = database.state()
+  if saved.zone_name == name { return }
+  if saved.contracts.size() > 0 {
+    fail config.exit_error(2, "the saved contracts are in the time zone {saved.zone_name}")
+  }
+
+  database.change(rules.no_caller(), (state, _) => { state.zone_name = name })
+}
+
+fn serve(address: net.Address) {
+  has_listened = listener.serve(
+    address.host,
+    address.port,
+    talk.options,
+    port => Console.line("listening on {address.line_with_port(port)}"),
+    connection => talk.handle_connection(edit connection),
+    talk.send_goodbye,
+  )
+  if not has_listened { tasks.quit(1) }
+}
+
+fn main() {
+  system.private_file_modes()
+  options = cli.read<Options>("makegood")
+  folder: Path = options.data?.path() else "data"
+  with saved_state.Store = database.open_in(folder) {
+    set_zone(options.zone)
+    database.upkeep().run(() => serve(options.listen))
+  }
+}

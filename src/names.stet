@@ -1,0 +1,13 @@
+// The names and lengths that the other modules share.
+
+// A name has no capitals, so "Cars" and "cars" can't pass for two categories.
+pub type Name = Text
+  where 1 <= it.size <= 64 and it.bytes.all(c => c is 'a'..='z' | '0'..='9' | '-' | '_' | '.')
+
+pub const max_length = 3_600
+
+// The length of a spot or a break, in seconds.
+pub type Length = Int where 1 <= it <= max_length
+
+// A contract's spots are numbered from 1.
+pub type SpotNumber = Int where 1 <= it <= 10_000

@@ -1,0 +1,53 @@
+// Parses a line into a request. README.md describes the protocol.
+import time
+import ./contracts { Campaign, Spacing, Terms }
+import ./hours
+import ./names { Length, Name, SpotNumber }
+import ./refusal { Refusal }
+
+pub type Command = | queue(contract: Name, terms: Terms)
+
+pub fn parse(line: [u8]) -> Command {
+  words = (line.utf8() else fail Refusal.unknown).words().list()
+  verb = words.first() else fail Refusal.unknown
+  arguments = words[1..]
+  match verb {
+    "QUEUE" => parse_queue(arguments)
+    else => fail Refusal.unknown
+  }
+}
+
+fn parse_queue(arguments: [Str]) -> Command {
+  [contract, advertiser, category, length, count, first_day, last_day, windows, spacing] =
+    arguments else fail Refusal.arguments
+  :queue(parse_name(contract), Terms {
+    advertiser: parse_name(advertiser),
+    category: parse_name(category),
+    length: parse_length(length),
+    spot_count: parse_spot_number(count) else fail Refusal.bad_count,
+    campaign: parse_campaign(first_day, last_day),
+    hours: hours.parse(windows) else fail Refusal.bad_hours,
+    spacing: parse_spacing(spacing),
+  })
+}
+
+fn parse_name(word: Str) -> Name { Name.of(word) else fail Refusal.bad_name }
+
+fn parse_length(word: Str) -> Length {
+  seconds = word.parse_digits(10) else fail Refusal.bad_length
+  Length.of(seconds) else fail Refusal.bad_length
+}
+
+fn parse_spot_number(word: Str) -> SpotNumber? { SpotNumber.of(try word.parse_digits(10)) }
+
+fn parse_campaign(first: Str, last: Str) -> Campaign {
+  first_day = time.Date.parse(first) else fail Refusal.bad_dates
+  last_day = time.Date.parse(last) else fail Refusal.bad_dates
+  if first_day > last_day { fail Refusal.bad_dates }
+  Campaign { first_day, last_day }
+}
+
+fn parse_spacing(word: Str) -> Spacing {
+  duration = time.parse_duration(word) else fail Refusal.bad_spacing
+  Spacing.of(duration) else fail Refusal.bad_spacing
+}

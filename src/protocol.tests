@@ -1,0 +1,29 @@
+test "a bad contract is told which part is wrong" {
+  line = "QUEUE trucks ford cars 30 5 2027-03-01 2027-03-07 06:00-22:00 1h"
+  for (good, bad, refusal) in [
+    ("QUEUE", "queue", Refusal.unknown),
+    (" 1h", "", :arguments),
+    ("1h", "1h more", :arguments),
+    ("cars", "Cars", :bad_name),
+    ("trucks", "trucks/1", :bad_name),
+    (" 30 ", " 0 ", :bad_length),
+    (" 30 ", " 3601 ", :bad_length),
+    (" 30 ", " 99999999999999999999 ", :bad_length),
+    (" 5 ", " 0 ", :bad_count),
+    (" 5 ", " 10001 ", :bad_count),
+    ("03-07", "02-28", :bad_dates),
+    ("03-07", "04-31", :bad_dates),
+    ("22:00", "25:00", :bad_hours),
+    ("1h", "-1h", :bad_spacing),
+    ("1h", "60", :bad_spacing),
+  ] {
+    expect refusal_of(line.replace(good, bad)) == refusal
+  }
+}
+
+test "no line makes the parser panic" (line: List<u8>) { _ = refusal_of(line) }
+
+fn refusal_of(line: [u8]) -> Refusal? {
+  _ = parse(line) catch e { return e }
+  none
+}

@@ -1,0 +1,18 @@
+// Why a request was refused. The client gets "ERR", the case's name and its explanation.
+pub table Refusal | explanation: Str {
+  unknown         | "there's no such command"
+  arguments       | "the command has the wrong number of arguments"
+  bad_name        | "a name has 1 to 64 of a-z, 0-9, dot, dash and underscore"
+  bad_length      | "a length is 1 to 3600 seconds"
+  bad_count       | "a contract has 1 to 10000 spots"
+  bad_dates       | "a campaign has a first and a last day, in that order, as in 2027-03-01"
+  bad_hours       | "hours look like 06:00-09:00,22:00-02:00"
+  bad_spacing     | "a spacing looks like 0s, 45m or 1h30m"
+  exists          | "that name is in use, with other details"
+  ended           | "the campaign has ended"
+  too_long        | "a line has at most 1024 bytes"
+  busy            | "try again later"
+  unconfirmed     | "the change may not have been saved, so send it again"
+}
+
+pub fn Refusal.reply(self) -> Text { "ERR {@name} {@explanation}" }
