@@ -1,4 +1,5 @@
 // The names and lengths that the other modules share.
+import server/store
 
 // A name has no capitals, so "Cars" and "cars" can't pass for two categories.
 pub type Name = Text
@@ -11,3 +12,11 @@ pub type Length = Int where 1 <= it <= max_length
 
 // A contract's spots are numbered from 1.
 pub type SpotNumber = Int where 1 <= it <= 10_000
+
+pub data SpotId { contract: Name, number: SpotNumber }
+
+pub SpotId is Ordered, store.Row
+
+pub SpotId is Shown {
+  fn text(self) -> Text { "{@contract}/{@number}" }
+}
