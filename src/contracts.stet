@@ -1,5 +1,6 @@
 // What an advertiser has bought.
 import time
+import ./airtime { LocalMinute, Span }
 import ./hours { Hours }
 import ./names { Length, Name, SpotNumber }
 
@@ -19,3 +20,31 @@ pub data Terms {
 }
 
 pub fn Campaign.has_ended(self, today: time.Date) -> Bool { today > @last_day }
+
+fn Campaign.includes(self, day: time.Date) -> Bool { day >= @first_day and not @has_ended(day) }
+
+// Whether a break that covers these minutes is within the contract's dates and hours. The whole
+// break has to be, since a spot moves up when one before it is dropped.
+pub fn Terms.permit(self, minutes: [LocalMinute]) -> Bool {
+  claim result == every at in minutes {
+    @campaign.first_day <= at.day <= @campaign.last_day and @hours.include(at.minute)
+  }
+
+  minutes.all(at => @campaign.includes(at.day) and @hours.include(at.minute))
+}
+
+// Whether a break is far enough from the others that carry this contract's spots.
+pub fn Terms.keep_spacing(self, span: Span, others: [Span]) -> Bool {
+  // Wherever two spots fall in their breaks, a viewer doesn't see them too close together.
+  claim if result {
+    every other in others {
+      every here: Moment, there: Moment {
+        if span.start <= here <= span.end() and other.start <= there <= other.end() {
+          here - there >= @spacing or there - here >= @spacing
+        }
+      }
+    }
+  }
+
+  others.all(other => span.start - other.end() >= @spacing or other.start - span.end() >= @spacing)
+}

@@ -13,6 +13,19 @@ pub type Windows = List<Window> where 1 <= it.size <= 24
 
 pub data Hours { windows: Windows }
 
+pub fn Hours.include(self, minute: Minute) -> Bool {
+  // Going round the clock from a window's first minute, this one comes no later than its last.
+  claim result == any window in @windows {
+    (minute - window.first).floor_mod(1_440) <= (window.last - window.first).floor_mod(1_440)
+  }
+
+  @windows.any(window => window.includes(minute))
+}
+
+fn Window.includes(self, minute: Minute) -> Bool {
+  if @first <= @last { @first <= minute <= @last } else { minute >= @first or minute <= @last }
+}
+
 // Reads hours such as "06:00-09:00,22:00-02:00". A whole day is "00:00-24:00".
 pub fn parse(text: Str) -> Hours? {
   var windows = List<Window>()
