@@ -8,8 +8,13 @@ pub table Refusal | explanation: Str {
   bad_dates       | "a campaign has a first and a last day, in that order, as in 2027-03-01"
   bad_hours       | "hours look like 06:00-09:00,22:00-02:00"
   bad_spacing     | "a spacing looks like 0s, 45m or 1h30m"
+  bad_seconds     | "a spot airs for 0 seconds or more, up to its length"
   exists          | "that name is in use, with other details"
   ended           | "the campaign has ended"
+  not_in_break    | "that spot wasn't sent to that break"
+  early           | "nothing can have aired before the break starts"
+  not_held        | "that spot's report isn't overdue"
+  settled         | "a different outcome has been recorded"
   too_long        | "a line has at most 1024 bytes"
   busy            | "try again later"
   unconfirmed     | "the change may not have been saved, so send it again"

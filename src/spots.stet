@@ -1,0 +1,93 @@
+// One spot that an advertiser is owed, and each attempt to air it. No other module can change a
+// Spot.
+import server/store
+import ./airtime { Span }
+import ./names { Length, Name }
+import ./refusal { Refusal }
+
+// How long playback has to report on a spot, from the end of its break.
+const time_to_report = 15m
+
+pub type AiredSeconds = Int where 0 <= it <= names.max_length
+
+pub type Witness = playback | reviewer(name: Text)
+
+pub data Outcome { seconds: AiredSeconds, witness: Witness }
+
+pub data Placement { break_name: Name, span: Span, outcome: Outcome? = none }
+
+// The first placement is the original, and the rest are make-goods.
+pub type Spot { pub readonly length: Length, pub readonly placements: List<Placement> = [] }
+  // A spot is only replaced once it's known to have fallen short, and only in a later break.
+  claim every i in 1..@placements.size {
+    @placements[i - 1].outcome is some(outcome)
+      and outcome.seconds < @length
+      and @placements[i - 1].span.start < @placements[i].span.start
+  }
+
+pub Spot is store.Row
+
+// Each Span is that of the spot's latest break.
+pub type Stage = unsent | unreported(Span) | fell_short(Span) | aired
+
+pub fn Spot.new(length: Length) -> Spot { Spot { length } }
+
+pub fn Spot.stage(self) -> Stage {
+  latest = @placements.last() else return :unsent
+  outcome = latest.outcome else return :unreported(latest.span)
+  if outcome.seconds < @length { :fell_short(latest.span) } else { :aired }
+}
+
+pub fn Spot.can_go_in(self, span: Span) -> Bool {
+  // A missed or clipped spot can go in any later break.
+  claim if @placements.last() is some(latest) and latest.outcome is some(outcome) {
+    result == (outcome.seconds < @length and span.start > latest.span.start)
+  }
+
+  match @stage() {
+    :unsent => true
+    :fell_short(missed) => span.start > missed.start
+    :unreported(_) | :aired => false
+  }
+}
+
+pub fn Spot.is_held(self, now: Moment) -> Bool {
+  @stage() is :unreported(span) and now >= span.end() + time_to_report
+}
+
+// Viewers may have seen some of it, unless someone has said that none of it aired.
+pub fn Placement.may_have_aired(self) -> Bool { @outcome?.seconds != 0 }
+
+pub fn Spot.send(edit self, break_name: Name, span: Span) {
+  require @can_go_in(span)
+
+  @placements.push(Placement { break_name, span })
+}
+
+// Records how much of the spot aired in a break. Saying the same again changes nothing.
+pub fn Spot.settle(edit self, break_name: Name, outcome: Outcome, now: Moment) {
+  claim @placements.size == old @placements.size
+
+  // An outcome is final, and one for an earlier break is never taken for the make-good's.
+  claim every i, placement in old @placements {
+    if placement.outcome is not none or placement.break_name != break_name {
+      @placements[i] == placement
+    }
+  }
+
+  // A review can't get ahead of a report that isn't overdue.
+  claim if outcome.witness is :reviewer(_) and not (old self).is_held(now) { self == old self }
+
+  index =
+    @placements.find_where(each => each.break_name == break_name) else fail Refusal.not_in_break
+  placement = @placements[index]
+  if placement.outcome is some(earlier) {
+    if earlier.seconds != outcome.seconds { fail Refusal.settled }
+    return
+  }
+
+  if outcome.witness is :reviewer(_) and not @is_held(now) { fail Refusal.not_held }
+  if outcome.seconds > @length { fail Refusal.bad_seconds }
+  if outcome.seconds > 0 and now < placement.span.start { fail Refusal.early }
+  @placements[index].outcome = outcome
+}

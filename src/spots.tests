@@ -1,0 +1,53 @@
+const noon = Moment.epoch() + 12h
+
+fn minute_from(start: Moment) -> Span { Span { start, length: 60 } }
+
+fn sent_at_noon() -> Spot {
+  var spot = Spot(30)
+  spot.send("noon", minute_from(noon))
+  spot
+}
+
+fn report(seconds: AiredSeconds) -> Outcome { Outcome { seconds, witness: :playback } }
+
+test "a missed or clipped spot can go in a later break, and no other" {
+  var spot = sent_at_noon()
+  spot.settle("noon", report(each(0, 1, 29)), noon + 1m)
+  expect spot.can_go_in(minute_from(noon + 1h))
+  expect not spot.can_go_in(minute_from(each(noon, noon - 1h)))
+}
+
+test "a spot that aired in full is done" {
+  var spot = sent_at_noon()
+  spot.settle("noon", report(30), noon + 1m)
+  expect spot.stage() == :aired
+  expect not spot.can_go_in(minute_from(noon + 1h))
+  expect not spot.is_held(noon + 24h)
+}
+
+test "a spot with no report is held 15 minutes after its break, until it's reviewed" {
+  var spot = sent_at_noon()
+  missed = Outcome { seconds: 0, witness: :reviewer("ann") }
+  expect spot.settle("noon", missed, noon + 16m - 1s) fails :not_held
+  expect spot.is_held(noon + 16m)
+  expect not spot.can_go_in(minute_from(noon + 24h))
+
+  spot.settle("noon", missed, noon + 16m)
+  expect spot.can_go_in(minute_from(noon + 24h))
+}
+
+test "a report that can't be true is refused" {
+  var spot = sent_at_noon()
+  expect spot.settle("dawn", report(30), noon) fails :not_in_break
+  expect spot.settle("noon", report(31), noon) fails :bad_seconds
+  expect spot.settle("noon", report(1), noon - 1s) fails :early
+}
+
+test "a repeated report doesn't settle the make-good" {
+  var spot = sent_at_noon()
+  spot.settle("noon", report(0), noon)
+  spot.send("one", minute_from(noon + 1h))
+  spot.settle("noon", report(0), noon + 2h)
+  expect spot.settle("noon", report(30), noon + 2h) fails :settled
+  expect spot.stage() == :unreported(minute_from(noon + 1h))
+}
