@@ -1,18 +1,32 @@
 // The requests that write. Each edits a draft of the State, which is dropped if it's refused.
 // Each is also safe to repeat, since a client that gets no reply can't know whether it was saved.
+import ./airtime { Span }
 import ./contracts { Terms }
-import ./names { Name }
+import ./lineups { Lineup }
+import ./names { Name, SpotId }
 import ./protocol { Command }
 import ./refusal { Refusal }
-import ./state { Contract, State }
+import ./scheduling
+import ./spots { Spot }
+import ./state { Break, Contract, State }
+
+// Filling a break looks at every contract whose campaign hasn't ended.
+const max_open_contracts = 10_000
 
 // Returns the reply.
 pub fn run(edit state: State, command: Command, now: Moment) -> Text {
   match command {
-    :queue(contract, terms) => queue(edit state, contract, terms, now)
+    :queue(contract, terms) => {
+      queue(edit state, contract, terms, now)
+      "OK"
+    }
+    :call_break(name, span) => {
+      lineup = call_break(edit state, name, span, now)
+      protocol.listing(
+        lineup.entries.map(it => "{it.spot} {it.length} {it.advertiser} {it.category}")
+      )
+    }
   }
-
-  "OK"
 }
 
 fn queue(edit state: State, name: Name, terms: Terms, now: Moment) {
@@ -21,6 +35,33 @@ fn queue(edit state: State, name: Name, terms: Terms, now: Moment) {
     return
   }
 
-  if terms.campaign.has_ended(state.date_at(now)) { fail Refusal.ended }
+  today = state.date_at(now)
+  if terms.campaign.has_ended(today) { fail Refusal.ended }
+  open_contracts = state.contracts.all_by(it => it.last_day).from(today).count()
+  if open_contracts >= max_open_contracts { fail Refusal.full }
+
   state.contracts.insert(name, Contract { terms, position: state.contracts.size() })
+  for number in 1..=terms.spot_count {
+    state.spots.insert(SpotId { contract: name, number }, Spot(terms.length))
+  }
+}
+
+fn call_break(edit state: State, name: Name, span: Span, now: Moment) -> Lineup {
+  if state.breaks.get(name) is some(sent) {
+    if sent.span != span { fail Refusal.exists }
+    return sent.lineup
+  }
+
+  if span.start < now { fail Refusal.started }
+  if scheduling.runs_into_another_break(state, span) { fail Refusal.overlap }
+
+  lineup = scheduling.plan(state, span)
+  for entry in lineup.entries {
+    var spot = state.spot(entry.spot)
+    spot.send(name, span)
+    state.spots.put(entry.spot, spot)
+  }
+
+  state.breaks.insert(name, Break { span, lineup })
+  lineup
 }

@@ -1,11 +1,15 @@
 // Parses a line into a request. README.md describes the protocol.
 import time
+import ./airtime { Span }
 import ./contracts { Campaign, Spacing, Terms }
 import ./hours
 import ./names { Length, Name, SpotNumber }
 import ./refusal { Refusal }
 
-pub type Command = | queue(contract: Name, terms: Terms)
+pub type Command = queue(contract: Name, terms: Terms) | call_break(name: Name, span: Span)
+
+// A reply of several lines begins with their number.
+pub fn listing(lines: [Text]) -> Text { (["OK {lines.size}"] + lines).join("\n") }
 
 pub fn parse(line: [u8]) -> Command {
   words = (line.utf8() else fail Refusal.unknown).words().list()
@@ -13,6 +17,7 @@ pub fn parse(line: [u8]) -> Command {
   arguments = words[1..]
   match verb {
     "QUEUE" => parse_queue(arguments)
+    "BREAK" => parse_break(arguments)
     else => fail Refusal.unknown
   }
 }
@@ -28,6 +33,14 @@ fn parse_queue(arguments: [Str]) -> Command {
     campaign: parse_campaign(first_day, last_day),
     hours: hours.parse(windows) else fail Refusal.bad_hours,
     spacing: parse_spacing(spacing),
+  })
+}
+
+fn parse_break(arguments: [Str]) -> Command {
+  [name, start, length] = arguments else fail Refusal.arguments
+  :call_break(parse_name(name), Span {
+    start: time.parse(start) else fail Refusal.bad_time,
+    length: parse_length(length),
   })
 }
 

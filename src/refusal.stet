@@ -9,8 +9,12 @@ pub table Refusal | explanation: Str {
   bad_hours       | "hours look like 06:00-09:00,22:00-02:00"
   bad_spacing     | "a spacing looks like 0s, 45m or 1h30m"
   bad_seconds     | "a spot airs for 0 seconds or more, up to its length"
+  bad_time        | "a time looks like 2027-03-01T20:15:00-05:00"
   exists          | "that name is in use, with other details"
   ended           | "the campaign has ended"
+  full            | "10000 campaigns are already running or to come"
+  started         | "a break has to be called for before it starts"
+  overlap         | "the break would overlap or touch another"
   not_in_break    | "that spot wasn't sent to that break"
   early           | "nothing can have aired before the break starts"
   not_held        | "that spot's report isn't overdue"

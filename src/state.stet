@@ -4,17 +4,59 @@ import tzdata
 import zone { Zone }
 import server/saved_state
 import server/store
+import ./airtime { Span }
 import ./contracts { Terms }
-import ./names { Name }
+import ./lineups { Lineup }
+import ./names { Name, SpotId }
+import ./spots { Placement, Spot }
 
 pub data Contract {
   terms: Terms,
   position: Size,  // how many contracts were queued before it
 }
 
+pub data ContractIndexes { last_day: store.Index<(time.Date, Name)> }
+
+pub ContractIndexes is store.Indexes<Name, Contract> {
+  fn add_keys(edit self, name: Name, contract: Contract) {
+    @last_day.add((contract.terms.campaign.last_day, name))
+  }
+}
+
+// A Name here is the spot's contract, and a Moment is the start of a break.
+pub data SpotIndexes {
+  unsent: store.Index<Name>,
+  missed_at: store.Index<(Name, Moment)>,  // the spots that need a make-good
+  on_air_at: store.Index<(Name, Moment)>,  // each placement that viewers may have seen, or may see
+}
+
+pub SpotIndexes is store.Indexes<SpotId, Spot> {
+  fn add_keys(edit self, id: SpotId, spot: Spot) {
+    match spot.stage() {
+      :unsent => @unsent.add(id.contract)
+      :fell_short(span) => @missed_at.add((id.contract, span.start))
+      :unreported(_) | :aired => {}
+    }
+
+    for placement in spot.placements {
+      if placement.may_have_aired() { @on_air_at.add((id.contract, placement.span.start)) }
+    }
+  }
+}
+
+pub data Break { span: Span, lineup: Lineup } where lineup.break_length == span.length
+
+pub data BreakIndexes { start: store.Index<Moment> }
+
+pub BreakIndexes is store.Indexes<Name, Break> {
+  fn add_keys(edit self, _name: Name, sent: Break) { @start.add(sent.span.start) }
+}
+
 pub data State {
   zone_name: Text = "UTC",  // the channel's clock, which contracts' dates and hours refer to
-  contracts: store.Table<Name, Contract> = store.Table(),
+  contracts: store.Table<Name, Contract, store.InMemory, ContractIndexes> = store.Table(),
+  spots: store.Table<SpotId, Spot, store.InMemory, SpotIndexes> = store.Table(),
+  breaks: store.Table<Name, Break, store.InMemory, BreakIndexes> = store.Table(),
 }
 
 pub State is store.Tables
@@ -29,6 +71,12 @@ pub State is saved_state.Stored {
     )
     tx.guard_rule("a contract's terms never change", terms_are_fixed)
 
+    lists_are_fixed = after.breaks.all_old_rows(before.breaks, _ => false)
+    tx.guard_rule("a list that's been sent never changes", lists_are_fixed)
+
+    spots_are_kept = after.spots.all_changes(before.spots, (_, _, later) => later is not none)
+    tx.guard_rule("a spot is never removed", spots_are_kept)
+
     zone_is_fixed = after.zone_name == before.zone_name or before.contracts.size() == 0
     tx.guard_rule("the time zone never changes under a contract", zone_is_fixed)
   }
@@ -39,3 +87,17 @@ pub fn State.zone(self) -> Zone {
 }
 
 pub fn State.date_at(self, now: Moment) -> time.Date { @zone().to_local(now).date }
+
+// The lookups below are for keys that came from the tables, and not from a client.
+
+pub fn State.contract(self, name: Name) -> Contract {
+  @contracts.get(name) else panic("a contract is never removed")
+}
+
+pub fn State.spot(self, id: SpotId) -> Spot { @spots.get(id) else panic("a spot is never removed") }
+
+pub fn State.placement(self, break_name: Name, id: SpotId) -> Placement {
+  spot = @spot(id)
+  spot.placements.first_where(it => it.break_name == break_name)
+    else panic("each spot in a break's list has a placement there")
+}
