@@ -4,10 +4,10 @@ import ./airtime { Span }
 import ./contracts { Terms }
 import ./lineups { Lineup }
 import ./names { Name, SpotId }
-import ./protocol { Command }
+import ./protocol { Airing, Command }
 import ./refusal { Refusal }
 import ./scheduling
-import ./spots { Spot }
+import ./spots { Outcome, Spot, Witness }
 import ./state { Break, Contract, State }
 
 // Filling a break looks at every contract whose campaign hasn't ended.
@@ -26,6 +26,7 @@ pub fn run(edit state: State, command: Command, now: Moment) -> Text {
         lineup.entries.map(it => "{it.spot} {it.length} {it.advertiser} {it.category}")
       )
     }
+    :report(airing) => settle(edit state, airing, :playback, now)
   }
 }
 
@@ -49,6 +50,12 @@ fn queue(edit state: State, name: Name, terms: Terms, now: Moment) {
 fn call_break(edit state: State, name: Name, span: Span, now: Moment) -> Lineup {
   if state.breaks.get(name) is some(sent) {
     if sent.span != span { fail Refusal.exists }
+
+    // Its spots may have gone to other breaks since, and would air twice.
+    if sent.lineup.entries.any(it => state.placement(name, it.spot).outcome is not none) {
+      fail Refusal.reported
+    }
+
     return sent.lineup
   }
 
@@ -64,4 +71,12 @@ fn call_break(edit state: State, name: Name, span: Span, now: Moment) -> Lineup 
 
   state.breaks.insert(name, Break { span, lineup })
   lineup
+}
+
+fn settle(edit state: State, airing: Airing, witness: Witness, now: Moment) -> Text {
+  var spot = state.spots.get(airing.spot) else fail Refusal.missing
+  outcome = Outcome { seconds: airing.seconds, witness }
+  spot.settle(airing.break_name, outcome, now)
+  state.spots.put(airing.spot, spot)
+  "OK {spot.verdict(outcome).name}"
 }

@@ -37,3 +37,39 @@ test "a break can't overlap or touch another" {
   expect desk.call("b", each("01T11:58", "01T12:00", "01T12:01", "01T12:02")) == "ERR overlap"
   expect desk.call("b", "01T11:58", 119) == "fiat/1"
 }
+
+test "a report says what became of the spot, and may be repeated" {
+  var desk = Desk {}
+  desk.queue("ford")
+  expect desk.call("a", "01T12:00") == "ford/1"
+  desk.set_time("01T12:02")
+  (seconds, verdict) = each((30, "aired"), (29, "clipped"), (0, "missed"))
+  for _ in 0..2 {
+    expect desk.send("REPORT a ford/1 {seconds}") == "OK {verdict}"
+  }
+
+  expect desk.send("REPORT a ford/1 15") == "ERR settled"
+  expect desk.send("REPORT a ford/2 30") == "ERR missing"
+}
+
+test "a list isn't given out again once one of its spots has been taken back" {
+  var desk = Desk {}
+  desk.queue("ford")
+  expect desk.call("a", "01T12:00") == "ford/1"
+  expect desk.send("REPORT a ford/1 0") == "OK missed"
+  expect desk.call("a", "01T12:00") == "ERR reported"
+  expect desk.call("a-delayed", "01T12:01") == "ford/1"
+}
+
+test "a break that was cut short frees the rest of its time" {
+  var desk = Desk {}
+  for name in ["ford", "coke", "visa"] { desk.queue(name) }
+  expect desk.call("a", "01T12:00", 180) == "ford/1 coke/1 visa/1"
+  desk.set_time("01T12:01")
+  for spot in ["ford/1", "coke/1"] { expect desk.send("REPORT a {spot} 30") == "OK aired" }
+  expect desk.call("b", "01T12:02") == "ERR overlap"
+
+  expect desk.send("REPORT a visa/1 0") == "OK missed"
+  expect desk.call("b", "01T12:01") == "ERR overlap"
+  expect desk.call("b", "01T12:02") == "visa/1"
+}

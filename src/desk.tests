@@ -16,6 +16,8 @@ pub fn Desk.send(edit self, line: Str) -> Text {
   reply
 }
 
+pub fn Desk.set_time(edit self, day_and_time: Str) { @now = moment("2027-03-{day_and_time}:00Z") }
+
 // Queues 30-second spots for March 2027. The contract's name is also its advertiser's, and by
 // default its category's.
 pub fn Desk.queue(

@@ -3,10 +3,17 @@ import time
 import ./airtime { Span }
 import ./contracts { Campaign, Spacing, Terms }
 import ./hours
-import ./names { Length, Name, SpotNumber }
+import ./names { Length, Name, SpotId, SpotNumber }
 import ./refusal { Refusal }
+import ./spots { AiredSeconds }
 
-pub type Command = queue(contract: Name, terms: Terms) | call_break(name: Name, span: Span)
+// How long a spot aired in a break.
+pub data Airing { break_name: Name, spot: SpotId, seconds: AiredSeconds }
+
+pub type Command =
+  | queue(contract: Name, terms: Terms)
+  | call_break(name: Name, span: Span)
+  | report(Airing)
 
 // A reply of several lines begins with their number.
 pub fn listing(lines: [Text]) -> Text { (["OK {lines.size}"] + lines).join("\n") }
@@ -18,6 +25,7 @@ pub fn parse(line: [u8]) -> Command {
   match verb {
     "QUEUE" => parse_queue(arguments)
     "BREAK" => parse_break(arguments)
+    "REPORT" => :report(parse_airing(arguments))
     else => fail Refusal.unknown
   }
 }
@@ -44,11 +52,29 @@ fn parse_break(arguments: [Str]) -> Command {
   })
 }
 
+fn parse_airing(arguments: [Str]) -> Airing {
+  [name, spot, seconds] = arguments else fail Refusal.arguments
+  Airing { break_name: parse_name(name), spot: parse_spot(spot), seconds: parse_aired(seconds) }
+}
+
 fn parse_name(word: Str) -> Name { Name.of(word) else fail Refusal.bad_name }
 
 fn parse_length(word: Str) -> Length {
   seconds = word.parse_digits(10) else fail Refusal.bad_length
   Length.of(seconds) else fail Refusal.bad_length
+}
+
+fn parse_aired(word: Str) -> AiredSeconds {
+  seconds = word.parse_digits(10) else fail Refusal.bad_seconds
+  AiredSeconds.of(seconds) else fail Refusal.bad_seconds
+}
+
+fn parse_spot(word: Str) -> SpotId {
+  [contract, number] = word.split('/').list() else fail Refusal.bad_spot
+  SpotId {
+    contract: parse_name(contract),
+    number: parse_spot_number(number) else fail Refusal.bad_spot,
+  }
 }
 
 fn parse_spot_number(word: Str) -> SpotNumber? { SpotNumber.of(try word.parse_digits(10)) }

@@ -21,6 +21,13 @@ test "a bad contract is told which part is wrong" {
   }
 }
 
+test "a bad break or report is told which part is wrong" {
+  expect refusal_of(each("BREAK a 60", "REPORT a ford/1")) == :arguments
+  expect refusal_of("BREAK a 2027-03-01T12:00:00 60") == :bad_time
+  expect refusal_of("REPORT a {each("ford", "ford/", "ford/0", "ford/1/1")} 30") == :bad_spot
+  expect refusal_of("REPORT a ford/1 {each("-1", "29.5", "3601")}") == :bad_seconds
+}
+
 test "no line makes the parser panic" (line: List<u8>) { _ = refusal_of(line) }
 
 fn refusal_of(line: [u8]) -> Refusal? {

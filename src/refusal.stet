@@ -10,11 +10,14 @@ pub table Refusal | explanation: Str {
   bad_spacing     | "a spacing looks like 0s, 45m or 1h30m"
   bad_seconds     | "a spot airs for 0 seconds or more, up to its length"
   bad_time        | "a time looks like 2027-03-01T20:15:00-05:00"
+  bad_spot        | "a spot is its contract and its number, as in trucks/3"
+  missing         | "there's no such contract, spot or break"
   exists          | "that name is in use, with other details"
   ended           | "the campaign has ended"
   full            | "10000 campaigns are already running or to come"
   started         | "a break has to be called for before it starts"
   overlap         | "the break would overlap or touch another"
+  reported        | "the break has been reported on, so its list can't be played again"
   not_in_break    | "that spot wasn't sent to that break"
   early           | "nothing can have aired before the break starts"
   not_held        | "that spot's report isn't overdue"

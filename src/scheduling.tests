@@ -41,3 +41,62 @@ test "a spacing of centuries is kept" {
   expect desk.send("BREAK b 2200-01-01T00:00:00Z 60") == "OK 0"
   expect desk.send("BREAK c 9999-12-31T23:59:00Z 60") == "OK 1\nford/2 30 ford cars"
 }
+
+// The first of ford's spots has just aired at noon, for this many seconds.
+fn after_noon_break(seconds: Int, count: Int = 1) -> Desk {
+  var desk = Desk {}
+  desk.queue("ford", count, hours: "10:00-15:00", spacing: "1h")
+  expect desk.call("noon", "01T12:00") == "ford/1"
+  desk.set_time("01T12:02")
+  expect desk.send("REPORT noon ford/1 {seconds}").starts_with("OK")
+  desk
+}
+
+test "a make-good waits for the contract's hours, and goes out once" {
+  var desk = after_noon_break(each(0, 20))
+  expect desk.call("a", "01T15:00") == ""
+  expect desk.call("b", "02T10:00") == "ford/1"
+  expect desk.call("c", "02T14:00") == ""
+}
+
+test "a make-good is spaced from a clipped airing, but not from one that nobody saw" {
+  var clipped = after_noon_break(1), missed = after_noon_break(0)
+  expect missed.call("a", "01T12:05") == "ford/1"
+  expect clipped.call("a", "01T12:05") == ""
+  expect clipped.call("b", "01T13:02") == "ford/1"
+}
+
+test "a make-good is spaced from a spot that's been sent and hasn't aired yet" {
+  var desk = Desk {}
+  desk.queue("ford", count: 2, spacing: "1h")
+  expect desk.call("a", "01T12:00") == "ford/1"
+  expect desk.call("b", "01T13:30") == "ford/2"
+  expect desk.send("REPORT a ford/1 0") == "OK missed"
+  expect desk.call("c", "01T13:00") == ""
+  expect desk.call("d", "01T14:32") == "ford/1"
+}
+
+test "a spot that's taken back ahead of time doesn't go in an earlier break" {
+  var desk = Desk {}
+  desk.queue("ford", count: 2)
+  expect desk.call("a", "01T12:00") == "ford/1"
+  expect desk.send("REPORT a ford/1 0") == "OK missed"
+  expect desk.call("b", "01T11:00") == "ford/2"
+}
+
+test "a make-good goes before its contract's unsent spots, and can be made good itself" {
+  var desk = after_noon_break(0, count: 2)
+  expect desk.call("a", "01T12:10") == "ford/1"
+  expect desk.send("REPORT a ford/1 0") == "OK missed"
+  expect desk.call("b", "01T12:20") == "ford/1"
+}
+
+test "a make-good goes before other contracts, unless they end sooner" {
+  var desk = Desk {}
+  desk.queue("coke", hours: "13:00-14:00")
+  desk.queue("visa", last_day: 1, hours: "13:00-14:00")
+  desk.queue("ford")
+  expect desk.call("a", "01T12:00") == "ford/1"
+  expect desk.send("REPORT a ford/1 0") == "OK missed"
+  expect desk.call("b", "01T13:00") == "visa/1 ford/1 coke/1"
+}

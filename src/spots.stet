@@ -30,12 +30,18 @@ pub Spot is store.Row
 // Each Span is that of the spot's latest break.
 pub type Stage = unsent | unreported(Span) | fell_short(Span) | aired
 
+pub type Verdict = aired | clipped | missed
+
 pub fn Spot.new(length: Length) -> Spot { Spot { length } }
+
+pub fn Spot.verdict(self, outcome: Outcome) -> Verdict {
+  if outcome.seconds == 0 { :missed } else if outcome.seconds < @length { :clipped } else { :aired }
+}
 
 pub fn Spot.stage(self) -> Stage {
   latest = @placements.last() else return :unsent
   outcome = latest.outcome else return :unreported(latest.span)
-  if outcome.seconds < @length { :fell_short(latest.span) } else { :aired }
+  if @verdict(outcome) is :aired { :aired } else { :fell_short(latest.span) }
 }
 
 pub fn Spot.can_go_in(self, span: Span) -> Bool {
