@@ -14,7 +14,7 @@ import ./state { Break, Contract, State }
 const max_open_contracts = 10_000
 
 // Returns the reply.
-pub fn run(edit state: State, command: Command, now: Moment) -> Text {
+pub fn run(edit state: State, command: Command, caller: Str, now: Moment) -> Text {
   match command {
     :queue(contract, terms) => {
       queue(edit state, contract, terms, now)
@@ -27,6 +27,7 @@ pub fn run(edit state: State, command: Command, now: Moment) -> Text {
       )
     }
     :report(airing) => settle(edit state, airing, :playback, now)
+    :review(airing) => settle(edit state, airing, :reviewer(caller), now)
   }
 }
 

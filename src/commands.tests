@@ -73,3 +73,39 @@ test "a break that was cut short frees the rest of its time" {
   expect desk.call("b", "01T12:01") == "ERR overlap"
   expect desk.call("b", "01T12:02") == "visa/1"
 }
+
+// Nothing has been heard of ford's spot since it was sent to a break an hour ago.
+fn with_held_spot() -> Desk {
+  var desk = Desk {}
+  desk.queue("ford")
+  expect desk.call("a", "01T12:00") == "ford/1"
+  desk.set_time("01T13:00")
+  desk
+}
+
+test "a spot with no report is replaced only after a review finds that it fell short" {
+  var desk = with_held_spot()
+  expect desk.call("b", "01T14:00") == ""
+
+  (seconds, verdict, next) =
+    each((0, "missed", "ford/1"), (9, "clipped", "ford/1"), (30, "aired", ""))
+  for _ in 0..2 {
+    expect desk.send("REVIEW a ford/1 {seconds}") == "OK {verdict}"
+  }
+
+  expect desk.send("HELD") == "OK 0"
+  expect desk.call("c", "01T15:00") == next
+}
+
+test "a late report settles a held spot" {
+  var desk = with_held_spot()
+  expect desk.send("REPORT a ford/1 30") == "OK aired"
+  expect desk.send("HELD") == "OK 0"
+  expect desk.send("REVIEW a ford/1 0") == "ERR settled"
+}
+
+test "a review stands against a later report" {
+  var desk = with_held_spot()
+  expect desk.send("REVIEW a ford/1 0") == "OK missed"
+  expect desk.send("REPORT a ford/1 30") == "ERR settled"
+}

@@ -2,6 +2,7 @@
 import time
 import ./commands
 import ./protocol
+import ./queries
 import ./state { State }
 
 pub data Desk { state: State = State {}, now: Moment = moment("2027-03-01T00:00:00Z") }
@@ -11,9 +12,16 @@ pub fn moment(text: Str) -> Moment { time.parse(text) else panic("a test has a b
 // Returns the reply, without a refusal's explanation.
 pub fn Desk.send(edit self, line: Str) -> Text {
   var draft = copy @state
-  reply = commands.run(edit draft, protocol.parse(line), @now) catch e { return "ERR {e.name}" }
+  reply = respond(edit draft, line, @now) catch e { return "ERR {e.name}" }
   @state = draft
   reply
+}
+
+fn respond(edit state: State, line: Str, now: Moment) -> Text {
+  match protocol.parse(line) {
+    :query(query) => queries.run(state, query, now)
+    :command(command) => commands.run(edit state, command, "ann", now)
+  }
 }
 
 pub fn Desk.set_time(edit self, day_and_time: Str) { @now = moment("2027-03-{day_and_time}:00Z") }

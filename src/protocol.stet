@@ -10,22 +10,29 @@ import ./spots { AiredSeconds }
 // How long a spot aired in a break.
 pub data Airing { break_name: Name, spot: SpotId, seconds: AiredSeconds }
 
+pub type Request = command(Command) | query(Query)
+
+pub type Query = held(after: SpotId?)
+
 pub type Command =
   | queue(contract: Name, terms: Terms)
   | call_break(name: Name, span: Span)
   | report(Airing)
+  | review(Airing)
 
 // A reply of several lines begins with their number.
 pub fn listing(lines: [Text]) -> Text { (["OK {lines.size}"] + lines).join("\n") }
 
-pub fn parse(line: [u8]) -> Command {
+pub fn parse(line: [u8]) -> Request {
   words = (line.utf8() else fail Refusal.unknown).words().list()
   verb = words.first() else fail Refusal.unknown
   arguments = words[1..]
   match verb {
-    "QUEUE" => parse_queue(arguments)
-    "BREAK" => parse_break(arguments)
-    "REPORT" => :report(parse_airing(arguments))
+    "QUEUE" => :command(parse_queue(arguments))
+    "BREAK" => :command(parse_break(arguments))
+    "REPORT" => :command(:report(parse_airing(arguments)))
+    "REVIEW" => :command(:review(parse_airing(arguments)))
+    "HELD" => :query(:held(parse_cursor(arguments)))
     else => fail Refusal.unknown
   }
 }
@@ -55,6 +62,14 @@ fn parse_break(arguments: [Str]) -> Command {
 fn parse_airing(arguments: [Str]) -> Airing {
   [name, spot, seconds] = arguments else fail Refusal.arguments
   Airing { break_name: parse_name(name), spot: parse_spot(spot), seconds: parse_aired(seconds) }
+}
+
+fn parse_cursor(arguments: [Str]) -> SpotId? {
+  match arguments {
+    [] => none
+    [spot] => parse_spot(spot)
+    else => fail Refusal.arguments
+  }
 }
 
 fn parse_name(word: Str) -> Name { Name.of(word) else fail Refusal.bad_name }

@@ -26,6 +26,7 @@ pub ContractIndexes is store.Indexes<Name, Contract> {
 // A Name here is the spot's contract, and a Moment is the start of a break.
 pub data SpotIndexes {
   unsent: store.Index<Name>,
+  unreported: store.Index<SpotId>,
   missed_at: store.Index<(Name, Moment)>,  // the spots that need a make-good
   on_air_at: store.Index<(Name, Moment)>,  // each placement that viewers may have seen, or may see
 }
@@ -35,7 +36,8 @@ pub SpotIndexes is store.Indexes<SpotId, Spot> {
     match spot.stage() {
       :unsent => @unsent.add(id.contract)
       :fell_short(span) => @missed_at.add((id.contract, span.start))
-      :unreported(_) | :aired => {}
+      :unreported(_) => @unreported.add(id)
+      :aired => {}
     }
 
     for placement in spot.placements {

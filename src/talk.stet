@@ -5,6 +5,7 @@ import server/listener
 import server/rules
 import ./commands
 import ./protocol
+import ./queries
 import ./refusal { Refusal }
 import ./state { database }
 
@@ -37,8 +38,13 @@ pub fn handle_connection(edit connection: listener.Connection) {
 }
 
 fn respond(line: [u8]) -> Text {
-  command = protocol.parse(line)
-  database.change(rules.no_caller(), (state, tx) => commands.run(edit state, command, tx.now))
+  match protocol.parse(line) {
+    :query(query) => queries.run(database.state(), query, Clock.now())
+    :command(command) => database.change(
+      rules.no_caller(),
+      (state, tx) => commands.run(edit state, command, "staff", tx.now),
+    )
+  }
 }
 
 pub fn send_goodbye(socket: net.Conn, reason: listener.EndReason) {
