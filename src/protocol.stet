@@ -12,7 +12,7 @@ pub data Airing { break_name: Name, spot: SpotId, seconds: AiredSeconds }
 
 pub type Request = command(Command) | query(Query)
 
-pub type Query = held(after: SpotId?)
+pub type Query = held(after: SpotId?) | unplaced(after: SpotId?)
 
 pub type Command =
   | queue(contract: Name, terms: Terms)
@@ -33,6 +33,7 @@ pub fn parse(line: [u8]) -> Request {
     "REPORT" => :command(:report(parse_airing(arguments)))
     "REVIEW" => :command(:review(parse_airing(arguments)))
     "HELD" => :query(:held(parse_cursor(arguments)))
+    "UNPLACED" => :query(:unplaced(parse_cursor(arguments)))
     else => fail Refusal.unknown
   }
 }

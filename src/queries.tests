@@ -24,3 +24,38 @@ test "held spots come in pages" {
   expect page.ends_with("\nc190/10 b19 2027-03-01T19:00:00+00:00")
   expect desk.send("HELD c190/10").starts_with("OK 100\nc190/11 b20")
 }
+
+test "the spots that are still owed are listed once their campaign ends" {
+  var desk = Desk { state: State { zone_name: "America/New_York" } }
+  desk.queue("ford", count: 4, last_day: 1)
+  for number in 1..=3 {
+    expect desk.call("b{number}", "01T1{number}:00") == "ford/{number}"
+  }
+
+  desk.set_time("02T04:59")
+  expect desk.send("REPORT b1 ford/1 30") == "OK aired"
+  expect desk.send("REPORT b2 ford/2 12") == "OK clipped"
+  expect desk.send("UNPLACED") == "OK 0"
+
+  desk.set_time("02T05:00")
+  expect desk.send("UNPLACED") == "OK 2\nford/2 ford 2027-03-01 1\nford/4 ford 2027-03-01 0"
+  expect desk.call("b4", "02T12:00") == ""
+
+  // A held spot may have aired, so it's only listed after its review.
+  expect desk.send("HELD").starts_with("OK 1\nford/3 ")
+  expect desk.send("REVIEW b3 ford/3 0") == "OK missed"
+  expect desk.send("UNPLACED ford/2") == "OK 2\nford/3 ford 2027-03-01 1\nford/4 ford 2027-03-01 0"
+}
+
+test "unplaced spots come in pages, in the order that their campaigns ended" {
+  var desk = Desk {}
+  desk.queue("coke", last_day: 2)
+  desk.queue("ford", count: 1_001, last_day: 1)
+  desk.queue("visa")
+  desk.set_time("03T00:00")
+  expect desk.send("UNPLACED").ends_with("\nford/1000 ford 2027-03-01 0")
+  expect desk.send("UNPLACED ford/1000")
+    == "OK 2\nford/1001 ford 2027-03-01 0\ncoke/1 coke 2027-03-02 0"
+  expect desk.send("UNPLACED visa/1") == "OK 0"
+  expect desk.send("UNPLACED fiat/1") == "ERR missing"
+}

@@ -57,6 +57,8 @@ pub fn Spot.can_go_in(self, span: Span) -> Bool {
   }
 }
 
+pub fn Spot.needs_a_break(self) -> Bool { @stage() is :unsent | :fell_short(_) }
+
 pub fn Spot.is_held(self, now: Moment) -> Bool {
   @stage() is :unreported(span) and now >= span.end() + time_to_report
 }

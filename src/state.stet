@@ -25,6 +25,7 @@ pub ContractIndexes is store.Indexes<Name, Contract> {
 
 // A Name here is the spot's contract, and a Moment is the start of a break.
 pub data SpotIndexes {
+  needs_a_break: store.Index<Name>,
   unsent: store.Index<Name>,
   unreported: store.Index<SpotId>,
   missed_at: store.Index<(Name, Moment)>,  // the spots that need a make-good
@@ -33,6 +34,7 @@ pub data SpotIndexes {
 
 pub SpotIndexes is store.Indexes<SpotId, Spot> {
   fn add_keys(edit self, id: SpotId, spot: Spot) {
+    if spot.needs_a_break() { @needs_a_break.add(id.contract) }
     match spot.stage() {
       :unsent => @unsent.add(id.contract)
       :fell_short(span) => @missed_at.add((id.contract, span.start))
