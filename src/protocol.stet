@@ -12,7 +12,7 @@ pub data Airing { break_name: Name, spot: SpotId, seconds: AiredSeconds }
 
 pub type Request = command(Command) | query(Query)
 
-pub type Query = held(after: SpotId?) | unplaced(after: SpotId?)
+pub type Query = held(after: SpotId?) | unplaced(after: SpotId?) | contract(Name) | spot(SpotId)
 
 pub type Command =
   | queue(contract: Name, terms: Terms)
@@ -34,6 +34,8 @@ pub fn parse(line: [u8]) -> Request {
     "REVIEW" => :command(:review(parse_airing(arguments)))
     "HELD" => :query(:held(parse_cursor(arguments)))
     "UNPLACED" => :query(:unplaced(parse_cursor(arguments)))
+    "CONTRACT" => :query(:contract(parse_name(only_word(arguments))))
+    "SPOT" => :query(:spot(parse_spot(only_word(arguments))))
     else => fail Refusal.unknown
   }
 }
@@ -71,6 +73,11 @@ fn parse_cursor(arguments: [Str]) -> SpotId? {
     [spot] => parse_spot(spot)
     else => fail Refusal.arguments
   }
+}
+
+fn only_word(arguments: [Str]) -> Str {
+  [word] = arguments else fail Refusal.arguments
+  word
 }
 
 fn parse_name(word: Str) -> Name { Name.of(word) else fail Refusal.bad_name }

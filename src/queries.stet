@@ -1,19 +1,24 @@
 // The requests that only read. Whether a spot is held or unplaced is worked out from the time, so
 // nothing has to run when a report falls due or a campaign ends.
 import zone { Zone }
-import ./names { SpotId }
+import ./names { Name, SpotId }
 import ./protocol { Query }
 import ./refusal { Refusal }
+import ./spots { Outcome, Spot }
 import ./state { State }
 
 const page_size = 1_000
 
+type Status = waiting | sent | held | aired | unplaced
+
 // Returns the reply.
 pub fn run(state: State, query: Query, now: Moment) -> Text {
-  protocol.listing(match query {
-    :held(after) => held(state, after, now)
-    :unplaced(after) => unplaced(state, after, now)
-  })
+  match query {
+    :held(after) => protocol.listing(held(state, after, now))
+    :unplaced(after) => protocol.listing(unplaced(state, after, now))
+    :contract(name) => "OK {tally(state, name, now)}"
+    :spot(id) => protocol.listing(history(state, id, now))
+  }
 }
 
 fn held(state: State, after: SpotId?, now: Moment) -> List<Text> {
@@ -51,6 +56,48 @@ fn unplaced(state: State, after: SpotId?, now: Moment) -> List<Text> {
   }
 
   lines
+}
+
+// How many of a contract's spots have each status.
+fn tally(state: State, name: Name, now: Moment) -> Text {
+  contract = state.contracts.get(name) else fail Refusal.missing
+  has_ended = contract.terms.campaign.has_ended(state.date_at(now))
+  without_a_break: Status = if has_ended { :unplaced } else { :waiting }
+  statuses = List.filled_by(contract.terms.spot_count, i => {
+    status(state.spot(SpotId { contract: name, number: i + 1 }), without_a_break, now)
+  })
+
+  Status.all.map(each => "{each.name}={statuses.count(it => it == each)}").join(" ")
+}
+
+fn status(spot: Spot, without_a_break: Status, now: Moment) -> Status {
+  match spot.stage() {
+    :unsent | :fell_short(_) => without_a_break
+    :unreported(_) => if spot.is_held(now) { :held } else { :sent }
+    :aired => :aired
+  }
+}
+
+// A line for each break that a spot has been sent to.
+fn history(state: State, id: SpotId, now: Moment) -> List<Text> {
+  spot = state.spots.get(id) else fail Refusal.missing
+  channel_zone = state.zone()
+  spot.placements.map(placement => {
+    fate = match placement.outcome {
+      some(outcome) => describe(spot, outcome)
+      none => if spot.is_held(now) { "held" } else { "sent" }
+    }
+
+    "{placement.break_name} {local_time(channel_zone, placement.span.start)} {fate}"
+  })
+}
+
+fn describe(spot: Spot, outcome: Outcome) -> Text {
+  finding = "{spot.verdict(outcome).name} {outcome.seconds}"
+  match outcome.witness {
+    :playback => "{finding} reported"
+    :reviewer(name) => "{finding} reviewed {name}"
+  }
 }
 
 fn local_time(channel_zone: Zone, at: Moment) -> Text { channel_zone.format("%FT%T%:z", at) }

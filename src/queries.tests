@@ -59,3 +59,40 @@ test "unplaced spots come in pages, in the order that their campaigns ended" {
   expect desk.send("UNPLACED visa/1") == "OK 0"
   expect desk.send("UNPLACED fiat/1") == "ERR missing"
 }
+
+test "a contract's tally accounts for each of its spots" {
+  var desk = Desk {}
+  desk.queue("ford", count: 5)
+  for number in 1..=4 {
+    expect desk.call("b{number}", "01T1{number}:00") == "ford/{number}"
+  }
+
+  desk.set_time("01T14:00")
+  expect desk.send("REPORT b1 ford/1 30") == "OK aired"
+  expect desk.send("REPORT b2 ford/2 0") == "OK missed"
+  expect desk.send("CONTRACT ford") == "OK waiting=2 sent=1 held=1 aired=1 unplaced=0"
+
+  desk.set_time("08T00:00")
+  expect desk.send("CONTRACT ford") == "OK waiting=0 sent=0 held=2 aired=1 unplaced=2"
+  expect desk.send("CONTRACT fiat") == "ERR missing"
+}
+
+test "a spot's history has each attempt, and who vouched for its outcome" {
+  var desk = Desk {}
+  desk.queue("ford")
+  expect desk.call("a", "01T12:00") == "ford/1"
+  desk.set_time("01T12:05")
+  expect desk.send("REPORT a ford/1 12") == "OK clipped"
+  expect desk.call("b", "01T13:00") == "ford/1"
+  desk.set_time("01T13:30")
+  expect desk.send("SPOT ford/1").ends_with(" held")
+  expect desk.send("REVIEW b ford/1 0") == "OK missed"
+  expect desk.call("c", "01T14:00") == "ford/1"
+  expect desk.send("SPOT ford/1") == """
+    OK 3
+    a 2027-03-01T12:00:00+00:00 clipped 12 reported
+    b 2027-03-01T13:00:00+00:00 missed 0 reviewed ann
+    c 2027-03-01T14:00:00+00:00 sent
+    """
+  expect desk.send("SPOT ford/2") == "ERR missing"
+}
