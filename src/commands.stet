@@ -20,6 +20,10 @@ pub fn run(edit state: State, command: Command, caller: Str, now: Moment) -> Tex
       queue(edit state, contract, terms, now)
       "OK"
     }
+    :cancel(contract) => {
+      cancel(edit state, contract, now)
+      "OK"
+    }
     :call_break(name, span) => {
       lineup = call_break(edit state, name, span, now)
       protocol.listing(
@@ -33,7 +37,7 @@ pub fn run(edit state: State, command: Command, caller: Str, now: Moment) -> Tex
 
 fn queue(edit state: State, name: Name, terms: Terms, now: Moment) {
   if state.contracts.get(name) is some(existing) {
-    if existing.terms != terms { fail Refusal.exists }
+    if existing.terms != terms or existing.is_canceled { fail Refusal.exists }
     return
   }
 
@@ -46,6 +50,16 @@ fn queue(edit state: State, name: Name, terms: Terms, now: Moment) {
   for number in 1..=terms.spot_count {
     state.spots.insert(SpotId { contract: name, number }, Spot(terms.length))
   }
+}
+
+// Spots that have been sent stay in their lists, and still need reports.
+fn cancel(edit state: State, name: Name, now: Moment) {
+  contract = state.contracts.get(name) else fail Refusal.missing
+  if contract.is_canceled { return }
+
+  // Canceling now would only hide what the advertiser is owed.
+  if contract.terms.campaign.has_ended(state.date_at(now)) { fail Refusal.ended }
+  state.contracts.put(name, Contract { ..contract, is_canceled: true })
 }
 
 fn call_break(edit state: State, name: Name, span: Span, now: Moment) -> Lineup {

@@ -109,3 +109,28 @@ test "a review stands against a later report" {
   expect desk.send("REVIEW a ford/1 0") == "OK missed"
   expect desk.send("REPORT a ford/1 30") == "ERR settled"
 }
+
+test "a canceled contract gets no more breaks, and isn't owed any" {
+  var desk = with_held_spot()
+  expect desk.send("CANCEL ford") == "OK"
+  expect desk.send("REVIEW a ford/1 0") == "OK missed"
+  expect desk.call("b", "01T14:00") == ""
+
+  desk.set_time("09T00:00")
+  expect desk.send("CANCEL ford") == "OK"
+  expect desk.send("UNPLACED") == "OK 0"
+  expect desk.send("CONTRACT ford") == "OK waiting=0 sent=0 held=0 aired=0 unplaced=0 canceled=1"
+}
+
+test "a canceled contract can't be queued again" {
+  var desk = Desk {}
+  for line in [trucks, "CANCEL trucks"] { expect desk.send(line) == "OK" }
+  expect desk.send(trucks) == "ERR exists"
+}
+
+test "a contract can't be canceled after its campaign" {
+  var desk = with_held_spot()
+  desk.set_time("08T00:00")
+  expect desk.send("CANCEL ford") == "ERR ended"
+  expect desk.send("CANCEL fiat") == "ERR missing"
+}

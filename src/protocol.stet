@@ -16,6 +16,7 @@ pub type Query = held(after: SpotId?) | unplaced(after: SpotId?) | contract(Name
 
 pub type Command =
   | queue(contract: Name, terms: Terms)
+  | cancel(contract: Name)
   | call_break(name: Name, span: Span)
   | report(Airing)
   | review(Airing)
@@ -29,6 +30,7 @@ pub fn parse(line: [u8]) -> Request {
   arguments = words[1..]
   match verb {
     "QUEUE" => :command(parse_queue(arguments))
+    "CANCEL" => :command(:cancel(parse_name(only_word(arguments))))
     "BREAK" => :command(parse_break(arguments))
     "REPORT" => :command(:report(parse_airing(arguments)))
     "REVIEW" => :command(:review(parse_airing(arguments)))

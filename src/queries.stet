@@ -9,7 +9,7 @@ import ./state { State }
 
 const page_size = 1_000
 
-type Status = waiting | sent | held | aired | unplaced
+type Status = waiting | sent | held | aired | unplaced | canceled
 
 // Returns the reply.
 pub fn run(state: State, query: Query, now: Moment) -> Text {
@@ -62,7 +62,14 @@ fn unplaced(state: State, after: SpotId?, now: Moment) -> List<Text> {
 fn tally(state: State, name: Name, now: Moment) -> Text {
   contract = state.contracts.get(name) else fail Refusal.missing
   has_ended = contract.terms.campaign.has_ended(state.date_at(now))
-  without_a_break: Status = if has_ended { :unplaced } else { :waiting }
+  without_a_break: Status = if contract.is_canceled {
+    :canceled
+  } else if has_ended {
+    :unplaced
+  } else {
+    :waiting
+  }
+
   statuses = List.filled_by(contract.terms.spot_count, i => {
     status(state.spot(SpotId { contract: name, number: i + 1 }), without_a_break, now)
   })

@@ -70,10 +70,10 @@ test "a contract's tally accounts for each of its spots" {
   desk.set_time("01T14:00")
   expect desk.send("REPORT b1 ford/1 30") == "OK aired"
   expect desk.send("REPORT b2 ford/2 0") == "OK missed"
-  expect desk.send("CONTRACT ford") == "OK waiting=2 sent=1 held=1 aired=1 unplaced=0"
+  expect desk.send("CONTRACT ford") == "OK waiting=2 sent=1 held=1 aired=1 unplaced=0 canceled=0"
 
   desk.set_time("08T00:00")
-  expect desk.send("CONTRACT ford") == "OK waiting=0 sent=0 held=2 aired=1 unplaced=2"
+  expect desk.send("CONTRACT ford") == "OK waiting=0 sent=0 held=2 aired=1 unplaced=2 canceled=0"
   expect desk.send("CONTRACT fiat") == "ERR missing"
 }
 

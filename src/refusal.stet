@@ -12,7 +12,7 @@ pub table Refusal | explanation: Str {
   bad_time        | "a time looks like 2027-03-01T20:15:00-05:00"
   bad_spot        | "a spot is its contract and its number, as in trucks/3"
   missing         | "there's no such contract, spot or break"
-  exists          | "that name is in use, with other details"
+  exists          | "that name has been used already"
   ended           | "the campaign has ended"
   full            | "10000 campaigns are already running or to come"
   started         | "a break has to be called for before it starts"

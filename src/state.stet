@@ -13,13 +13,15 @@ import ./spots { Placement, Spot }
 pub data Contract {
   terms: Terms,
   position: Size,  // how many contracts were queued before it
+  is_canceled: Bool = false,
 }
 
+// A canceled contract is left out, so its spots are neither sent nor listed as unplaced.
 pub data ContractIndexes { last_day: store.Index<(time.Date, Name)> }
 
 pub ContractIndexes is store.Indexes<Name, Contract> {
   fn add_keys(edit self, name: Name, contract: Contract) {
-    @last_day.add((contract.terms.campaign.last_day, name))
+    if not contract.is_canceled { @last_day.add((contract.terms.campaign.last_day, name)) }
   }
 }
 
