@@ -1,7 +1,7 @@
 // makegood --listen HOST:PORT --zone NAME [--data DIR]
 //
 // Delivers commercials to broadcast breaks, and finds another break for each one that's missed.
-// README.md describes the protocol.
+// STAFF_TOKENS and PLAYBACK_TOKENS say who may connect. README.md describes the protocol.
 import cli
 import net
 import system
@@ -11,6 +11,7 @@ import server/config
 import server/listener
 import server/rules
 import server/saved_state
+import ./access { Tokens }
 import ./state { database }
 import ./talk
 
@@ -35,13 +36,13 @@ fn set_zone(name: Str) {
   database.change(rules.no_caller(), (state, _) => { state.zone_name = name })
 }
 
-fn serve(address: net.Address) {
+fn serve(address: net.Address, tokens: Tokens) {
   has_listened = listener.serve(
     address.host,
     address.port,
     talk.options,
     port => Console.line("listening on {address.line_with_port(port)}"),
-    connection => talk.handle_connection(edit connection),
+    connection => talk.handle_connection(edit connection, tokens),
     talk.send_goodbye,
   )
   if not has_listened { tasks.quit(1) }
@@ -50,9 +51,10 @@ fn serve(address: net.Address) {
 fn main() {
   system.private_file_modes()
   options = cli.read<Options>("makegood")
+  tokens = access.read_tokens()
   folder: Path = options.data?.path() else "data"
   with saved_state.Store = database.open_in(folder) {
     set_zone(options.zone)
-    database.upkeep().run(() => serve(options.listen))
+    database.upkeep().run(() => serve(options.listen, tokens))
   }
 }

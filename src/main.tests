@@ -5,8 +5,23 @@ with scenarios
 
 const trucks = "QUEUE trucks ford cars 30 1 2000-01-01 2999-12-31 00:00-24:00 0s"
 
+// Starts the server, and signs in on the connections "staff" and "playback".
 fn with_server(scenario: fn()) {
-  scenarios.run(main, settings: ["--listen", "127.0.0.1:8090", "--zone", "Europe/Paris"], scenario)
+  settings = [
+    "--listen=127.0.0.1:8090",
+    "--zone=Europe/Paris",
+    "STAFF_TOKENS=ann:a-long-staff-token",
+    "PLAYBACK_TOKENS=deck:a-long-playback-token",
+  ]
+  scenarios.run(main, settings: settings, () => {
+    sign_in("staff", :staff)
+    sign_in("playback", :playback)
+    scenario()
+  })
+}
+
+fn sign_in(connection: Str, role: access.Role) {
+  expect send(connection, "AUTH {role.name} a-long-{role.name}-token") == "OK"
 }
 
 // Sends a line on the named connection, and returns the reply, which is empty if there's none.
@@ -16,9 +31,10 @@ fn send(connection: Str, line: Str) -> Text {
 
 test "a confirmed contract survives a power failure" {
   with_server(() => {
-    expect send("before", trucks) == "OK"
+    expect send("staff", trucks) == "OK"
     power_loss()
     start([])
+    sign_in("after", :staff)
     expect send("after", trucks.replace("ford", "fiat")).starts_with("ERR exists")
   })
 }
@@ -46,5 +62,27 @@ test "a shutdown doesn't wait for an idle client" {
     send_sigterm()
     expect since.exit_codes() == [0]
     expect checkpoint().at - since.at < 1000
+  })
+}
+
+test "nothing runs for a client that doesn't sign in" {
+  with_server(() => {
+    greeting = each(trucks, "AUTH staff guess", "AUTH staff a-long-playback-token", "AUTH staff")
+    reply = write_bytes("stranger", "{greeting}\n{trucks}\n", 1s)
+    expect reply.bytes().starts_with("ERR sign_in")
+    expect reply.is_closed()
+    expect send("staff", "CONTRACT trucks").starts_with("ERR missing")
+  })
+}
+
+test "staff and playback can't do each other's jobs" {
+  with_server(() => {
+    for line in [trucks, "CANCEL trucks", "REVIEW a trucks/1 0"] {
+      expect send("playback", line).starts_with("ERR forbidden")
+    }
+
+    for line in ["BREAK a 2900-01-01T00:00:00Z 60", "REPORT a trucks/1 0"] {
+      expect send("staff", line).starts_with("ERR forbidden")
+    }
   })
 }

@@ -1,5 +1,7 @@
 // Why a request was refused. The client gets "ERR", the case's name and its explanation.
 pub table Refusal | explanation: Str {
+  sign_in         | "begin with AUTH, then staff or playback, then a valid token"
+  forbidden       | "that command is for the other role"
   unknown         | "there's no such command"
   arguments       | "the command has the wrong number of arguments"
   bad_name        | "a name has 1 to 64 of a-z, 0-9, dot, dash and underscore"

@@ -3,6 +3,7 @@ import error
 import net
 import server/listener
 import server/rules
+import ./access { Caller, Tokens }
 import ./commands
 import ./protocol
 import ./queries
@@ -10,18 +11,27 @@ import ./refusal { Refusal }
 import ./state { database }
 
 const max_line_size = 1_024
+const signed_in_idle_timeout = 2h  // A live program can run that long without a break.
 
 pub const options: listener.Options = listener.Options {
-  idle_timeout: 2h,  // A live program can run that long without a break.
+  idle_timeout: 30s,
   request_read_timeout: 30s,
   shutdown_timeout: 4s,
 }
 
-pub fn handle_connection(edit connection: listener.Connection) {
+pub fn handle_connection(edit connection: listener.Connection, tokens: Tokens) {
+  connection.mark_idle()
+  greeting = connection.read_line(max_line_size)
+  caller = access.sign_in(connection.socket, greeting, tokens) catch refusal {
+    return connection.send("{refusal.reply()}\n")
+  }
+
+  connection.send("OK\n")
+  connection.idle_timeout = signed_in_idle_timeout
   loop {
     connection.mark_idle()
     line = connection.read_line(max_line_size)
-    reply = respond(line) catch e {
+    reply = respond(caller, line) catch e {
       match e {
         // What follows may be some other protocol, so it mustn't be run.
         Refusal(:unknown) => return connection.send("{Refusal.unknown.reply()}\n")
@@ -37,12 +47,14 @@ pub fn handle_connection(edit connection: listener.Connection) {
   }
 }
 
-fn respond(line: [u8]) -> Text {
-  match protocol.parse(line) {
+fn respond(caller: Caller, line: [u8]) -> Text {
+  request = protocol.parse(line)
+  if not caller.may_ask(request) { fail Refusal.forbidden }
+  match request {
     :query(query) => queries.run(database.state(), query, Clock.now())
     :command(command) => database.change(
       rules.no_caller(),
-      (state, tx) => commands.run(edit state, command, "staff", tx.now),
+      (state, tx) => commands.run(edit state, command, caller.name, tx.now),
     )
   }
 }

@@ -2,10 +2,14 @@
 """Runs the built server, named by PROGRAM, on real sockets and a real disk."""
 import contextlib
 import os
+import secrets
 import socket
 import subprocess
 
 PORT = int(os.environ["PORT"])
+TOKENS = {"staff": secrets.token_hex(16), "playback": secrets.token_hex(16)}
+os.environ["STAFF_TOKENS"] = "ann:" + TOKENS["staff"]
+os.environ["PLAYBACK_TOKENS"] = "deck:" + TOKENS["playback"]
 
 
 def command(zone):
@@ -25,8 +29,9 @@ def server():
 
 
 class Client:
-    def __init__(self):
+    def __init__(self, role):
         self.stream = socket.create_connection(("127.0.0.1", PORT), timeout=60).makefile("rw")
+        assert self.send(f"AUTH {role} {TOKENS[role]}") == "OK"
 
     def send(self, line):
         self.stream.write(line + "\n")
@@ -37,7 +42,7 @@ class Client:
 def check_zone_is_kept():
     assert subprocess.run(command("Mars/Olympus"), timeout=20).returncode == 2
     with server():
-        reply = Client().send("QUEUE first ford cars 30 1 2990-01-01 2990-01-01 06:00-22:00 1h")
+        reply = Client("staff").send("QUEUE first ford cars 30 1 2990-01-01 2990-01-01 06:00-22:00 1h")
         assert reply == "OK", reply
     assert subprocess.run(command("Europe/Paris"), timeout=20).returncode == 2
 
