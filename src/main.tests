@@ -1,9 +1,13 @@
 // These tests run the real main on a simulated network, disk and clock.
-import server/scenarios { checkpoint, power_loss, send_sigterm, start, write_bytes }
+import tasks
+import server/scenarios {
+  checkpoint, move_clock, power_loss, send_sigterm, set_disk_fault, start, write_bytes,
+}
 
 with scenarios
 
 const trucks = "QUEUE trucks ford cars 30 1 2000-01-01 2999-12-31 00:00-24:00 0s"
+const list_with_trucks = "OK 1\ntrucks/1 30 ford cars"
 
 // Starts the server, and signs in on the connections "staff" and "playback".
 fn with_server(scenario: fn()) {
@@ -27,6 +31,10 @@ fn sign_in(connection: Str, role: access.Role) {
 // Sends a line on the named connection, and returns the reply, which is empty if there's none.
 fn send(connection: Str, line: Str) -> Text {
   write_bytes(connection, "{line}\n", 10s).bytes().utf8_lossy().trim_end()
+}
+
+fn break_in(delay: Duration, name: Str) -> Text {
+  "BREAK {name} {Moment.from_ms(checkpoint().at) + delay} 60"
 }
 
 test "a confirmed contract survives a power failure" {
@@ -84,5 +92,94 @@ test "staff and playback can't do each other's jobs" {
     for line in ["BREAK a 2900-01-01T00:00:00Z 60", "REPORT a trucks/1 0"] {
       expect send("staff", line).starts_with("ERR forbidden")
     }
+  })
+}
+
+// Sends the only spot to the break "a", and lets its report become overdue.
+fn hold_trucks() {
+  expect send("staff", trucks) == "OK"
+  expect send("playback", break_in(1h, "a")) == list_with_trucks
+  move_clock(2h)
+}
+
+test "a spot stays held over a restart, and its review names the reviewer" {
+  with_server(() => {
+    hold_trucks()
+    power_loss()
+    start([])
+    sign_in("ann", :staff)
+    sign_in("deck", :playback)
+    expect send("deck", break_in(1h, "b")) == "OK 0"
+    expect send("ann", "HELD").starts_with("OK 1\ntrucks/1 a ")
+    expect send("ann", "REVIEW a trucks/1 0") == "OK missed"
+    expect send("ann", "SPOT trucks/1").ends_with("missed 0 reviewed ann")
+    expect send("deck", break_in(2h, "c")) == list_with_trucks
+  })
+}
+
+test "when two breaks are called for at once, only one gets the last spot" {
+  with_server(() => {
+    sign_in("backup", :playback)
+    expect send("staff", trucks) == "OK"
+    calls = [("playback", break_in(1h, "a")), ("backup", break_in(2h, "b"))]
+    replies =
+      simulate(only: [], () => tasks.map(calls, ((connection, line)) => send(connection, line)))
+    expect replies.sorted() == ["OK 0", list_with_trucks]
+  })
+}
+
+test "when a review and a late report cross, only one counts" {
+  with_server(() => {
+    hold_trucks()
+    (review, report) = simulate(
+      only: [],
+      () => tasks.all(
+        () => send("staff", "REVIEW a trucks/1 0"),
+        () => send("playback", "REPORT a trucks/1 30"),
+      ),
+    )
+    next = send("playback", break_in(1h, "b"))
+    if review == "OK missed" {
+      expect report.starts_with("ERR settled") and next == list_with_trucks
+    } else {
+      expect review.starts_with("ERR settled") and report == "OK aired" and next == "OK 0"
+    }
+  })
+}
+
+test "a list that can't be saved isn't given out" {
+  with_server(() => {
+    expect send("staff", trucks) == "OK"
+    call = break_in(1h, "a")
+    set_disk_fault(:full)
+    expect send("playback", call).starts_with("ERR unconfirmed")
+    expect send("staff", "SPOT trucks/1") == "OK 0"
+    set_disk_fault(:ok)
+    expect send("playback", call) == list_with_trucks
+  })
+}
+
+test "whatever fails, a spot that playback was given doesn't go to a second break" {
+  with_server(() => {
+    expect send("staff", trucks) == "OK"
+    first = break_in(24h, "a")
+    reply = simulate(() => send("playback", first))
+
+    sign_in("again", :playback)
+    second = send("again", break_in(48h, "b"))
+    if reply == list_with_trucks { expect second == "OK 0" }
+    expect [send("again", first), second].sorted() == ["OK 0", list_with_trucks]
+  })
+}
+
+test "whatever fails, a report that's sent until it's confirmed leads to one make-good" {
+  with_server(() => {
+    hold_trucks()
+    reply = simulate(() => send("playback", "REPORT a trucks/1 10"))
+
+    sign_in("again", :playback)
+    if reply != "OK clipped" { expect send("again", "REPORT a trucks/1 10") == "OK clipped" }
+    expect send("again", break_in(1h, "b")) == list_with_trucks
+    expect send("again", break_in(2h, "c")) == "OK 0"
   })
 }
