@@ -5,6 +5,8 @@ import os
 import secrets
 import socket
 import subprocess
+import time
+from concurrent.futures import ThreadPoolExecutor
 
 PORT = int(os.environ["PORT"])
 TOKENS = {"staff": secrets.token_hex(16), "playback": secrets.token_hex(16)}
@@ -38,13 +40,75 @@ class Client:
         self.stream.flush()
         return self.stream.readline().rstrip("\n")
 
+    def expect(self, line, expected="OK"):
+        reply = self.send(line)
+        assert reply == expected, (line, reply)
+
+    def listing(self, line):
+        status, count = self.send(line).split(" ", 1)
+        assert status == "OK", (line, count)
+        return [self.stream.readline().split() for _ in range(int(count))]
+
+
+@contextlib.contextmanager
+def timed(what):
+    began = time.monotonic()
+    yield
+    print(f"{what}: {time.monotonic() - began:.2f} s")
+
+
+def queue_together(lines, clients=50):
+    def queue_share(first):
+        staff = Client("staff")
+        for line in lines[first::clients]:
+            staff.expect(line)
+
+    with ThreadPoolExecutor(clients) as pool:
+        list(pool.map(queue_share, range(clients)))
+
 
 def check_zone_is_kept():
     assert subprocess.run(command("Mars/Olympus"), timeout=20).returncode == 2
     with server():
-        reply = Client("staff").send("QUEUE first ford cars 30 1 2990-01-01 2990-01-01 06:00-22:00 1h")
-        assert reply == "OK", reply
+        Client("staff").expect("QUEUE first ford cars 30 1 2990-01-01 2990-01-01 06:00-22:00 1h")
     assert subprocess.run(command("Europe/Paris"), timeout=20).returncode == 2
 
 
+def check_largest_contract():
+    with server():
+        staff, playback = Client("staff"), Client("playback")
+        with timed("queuing 10,000 spots"):
+            staff.expect("QUEUE big ford cars 3600 10000 2991-01-01 2991-01-01 00:00-24:00 1h")
+        spot = ["big/1", "3600", "ford", "cars"]
+        assert playback.listing("BREAK a 2991-01-01T12:00:00Z 3600") == [spot]
+        playback.expect("REPORT a big/1 0", "OK missed")
+        assert playback.listing("BREAK b 2991-01-01T12:30:00Z 3600") == [spot]
+        staff.expect("CONTRACT big", "OK waiting=9999 sent=1 held=0 aired=0 unplaced=0 canceled=0")
+
+
+def check_hardest_break():
+    """With the two contracts above, these fill the quota. All but the least urgent are rivals."""
+    hours = ",".join(f"{hour:02}:00-{hour + 1:02}:00" for hour in range(24))
+
+    def contract(number, category, last_day):
+        name = f"{number:064}"
+        return f"QUEUE {name} {name} {category:_>64} 1 1 2992-01-01 {last_day} {hours} 0s"
+
+    with server():
+        with timed("queuing 9,998 contracts"):
+            queue_together([contract(i, "soda", "2992-01-02") for i in range(50)])
+            queue_together([contract(i, "cars", "2992-01-01") for i in range(50, 9_998)])
+        assert Client("staff").send(contract(9_998, "cars", "2992-01-01")).startswith("ERR full")
+
+        call = "BREAK c 2992-01-01T23:00:00-05:00 3600"
+        with timed("filling a break from them"):
+            spots = Client("playback").listing(call)
+        assert [spot[3].lstrip("_") for spot in spots] == ["cars", "soda"] * 50
+
+    with server():
+        assert Client("playback").listing(call) == spots
+
+
 check_zone_is_kept()
+check_largest_contract()
+check_hardest_break()
