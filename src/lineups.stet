@@ -24,6 +24,7 @@ pub fn fill(break_length: Length, candidates: [Entry]) -> Lineup {
   claim result.break_length == break_length
 
   // Nothing is made up or played twice.
+  claim every entry in result.entries { candidates.has(entry) }
   claim every entry in result.entries {
     result.entries.count(each => each == entry) <= candidates.count(each => each == entry)
   }

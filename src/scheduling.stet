@@ -1,9 +1,9 @@
 // Chooses the spots for a break.
 import time
-import ./airtime { Span }
+import ./airtime { LocalMinute, Span }
 import ./contracts { Terms }
 import ./lineups { Entry, Lineup }
-import ./names { Name, SpotId }
+import ./names { Name, SpotId, SpotNumber }
 import ./state { Break, State }
 
 const longest_break = Duration.from_seconds(names.max_length)
@@ -16,42 +16,62 @@ data Urgency { last_day: time.Date, is_first_attempt: Bool, position: Size }
 Urgency is Ordered
 
 pub fn plan(state: State, span: Span) -> Lineup {
-  lineups.fill(span.length, candidates(state, span).sorted_by(it => it.urgency).map(it => it.entry))
-}
-
-// One spot from each contract that the break would honor.
-fn candidates(state: State, span: Span) -> List<Candidate> {
-  minutes = span.local_minutes(state.zone())
-  var found = List<Candidate>()
-  for name in state.contracts.all_by(it => it.last_day).from(state.date_at(span.start)).keys() {
-    contract = state.contract(name)
-    terms = contract.terms
-    if not terms.permit(minutes) { continue }
-    id = next_spot(state, name, span) else continue
-    if not terms.keep_spacing(span, airings_near(state, name, terms, span)) { continue }
-    found.push(Candidate {
-      entry: Entry {
-        spot: id,
-        advertiser: terms.advertiser,
-        category: terms.category,
-        length: terms.length,
-      },
-      urgency: Urgency {
-        last_day: terms.campaign.last_day,
-        is_first_attempt: state.spot(id).stage() is :unsent,
-        position: contract.position,
-      },
-    })
+  claim result.break_length == span.length
+  claim every entry in result.entries {
+    honors_contract(state, span, span.local_minutes(state.zone()), entry)
   }
 
-  found
+  minutes = span.local_minutes(state.zone())
+  not_ended = state.contracts.all_by(it => it.last_day).from(state.date_at(span.start)).keys()
+  candidates = not_ended.filter_map(name => candidate(state, name, span, minutes))
+  prove every each in candidates { honors_contract(state, span, minutes, each.entry) }
+  entries = candidates.sorted_by(it => it.urgency).map(it => it.entry)
+  prove every entry in entries { honors_contract(state, span, minutes, entry) }
+  lineups.fill(span.length, entries)
+}
+
+// An entry has its contract's details, and the break is within that contract's dates, hours and
+// spacing. It's the same for a make-good as for a first attempt.
+spec fn honors_contract(state: State, span: Span, minutes: [LocalMinute], entry: Entry) -> Bool {
+  name = entry.spot.contract
+  terms = state.contracts.row(name)?.terms else return false
+  entry.advertiser == terms.advertiser
+    and entry.category == terms.category
+    and entry.length == terms.length
+    and terms.permit(minutes)
+    and terms.keep_spacing(span, airings_near(state, name, terms, span))
+}
+
+// A contract offers a break one spot at most.
+fn candidate(state: State, name: Name, span: Span, minutes: [LocalMinute]) -> Candidate? {
+  claim if result is some(offered) { honors_contract(state, span, minutes, offered.entry) }
+
+  contract = state.contract(name)
+  terms = contract.terms
+  if not terms.permit(minutes) { return none }
+  spot = SpotId { contract: name, number: try next_spot(state, name, span) }
+  if not terms.keep_spacing(span, airings_near(state, name, terms, span)) { return none }
+
+  Candidate {
+    entry: Entry {
+      spot,
+      advertiser: terms.advertiser,
+      category: terms.category,
+      length: terms.length,
+    },
+    urgency: Urgency {
+      last_day: terms.campaign.last_day,
+      is_first_attempt: state.spot(spot).stage() is :unsent,
+      position: contract.position,
+    },
+  }
 }
 
 // The spot that was missed earliest, or else the first that's never been sent.
-fn next_spot(state: State, contract: Name, span: Span) -> SpotId? {
+fn next_spot(state: State, contract: Name, span: Span) -> SpotNumber? {
   missed = state.spots.all_by(it => it.missed_at).under(contract).before((contract, span.start))
-  if missed.limit(1).keys() is [id] { return id }
-  state.spots.all_with_key(it => it.unsent, contract).limit(1).keys().first()
+  if missed.limit(1).keys() is [id] { return id.number }
+  state.spots.all_with_key(it => it.unsent, contract).limit(1).keys().first()?.number
 }
 
 // The breaks in which a contract's spots have aired or may air, leaving out those that are too far
