@@ -37,7 +37,6 @@ pub fn fill(break_length: Length, candidates: [Entry]) -> Lineup {
   // Each search starts from the top, since a new entry may separate two that compete.
   while left_out.find_where(entry => lineup.place_for(entry) is not none) is some(index) {
     invariant is_permutation(lineup.entries + left_out, candidates)
-    invariant every each in candidates { lineup.entries.has(each) or left_out.has(each) }
 
     entry = left_out.remove(index)
     place = lineup.place_for(entry) else panic("the search has just found it a place")

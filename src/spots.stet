@@ -69,6 +69,9 @@ pub fn Placement.may_have_aired(self) -> Bool { @outcome?.seconds != 0 }
 pub fn Spot.send(edit self, break_name: Name, span: Span) {
   require @can_go_in(span)
 
+  // The earlier attempts stay on record.
+  claim @placements == old @placements + [Placement { break_name, span }]
+
   @placements.push(Placement { break_name, span })
 }
 
