@@ -1,7 +1,7 @@
 // These tests run the real main on a simulated network, disk and clock.
 import tasks
 import server/scenarios {
-  checkpoint, move_clock, power_loss, send_sigterm, set_disk_fault, start, write_bytes,
+  checkpoint, move_clock, power_loss, send_sigterm, set_disk_fault, start, wait, write_bytes,
 }
 
 with scenarios
@@ -181,5 +181,14 @@ test "whatever fails, a report that's sent until it's confirmed leads to one mak
     if reply != "OK clipped" { expect send("again", "REPORT a trucks/1 10") == "OK clipped" }
     expect send("again", break_in(1h, "b")) == list_with_trucks
     expect send("again", break_in(2h, "c")) == "OK 0"
+  })
+}
+
+test "playback stays connected through a long program, and a silent stranger doesn't" {
+  with_server(() => {
+    expect not write_bytes("stranger", "", 1s).is_closed()
+    wait(90m, jumps: 10)
+    expect write_bytes("stranger", "", 1s).is_closed()
+    expect send("playback", "HELD") == "OK 0"
   })
 }
