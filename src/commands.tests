@@ -38,6 +38,14 @@ test "a break can't overlap or touch another" {
   expect desk.call("b", "01T11:58", 119) == "fiat/1"
 }
 
+test "a break can't lie inside the longest one, or touch its end" {
+  var desk = Desk {}
+  for name in ["ford", "fiat"] { desk.queue(name, category: "cars") }
+  expect desk.call("a", "01T12:00", 3_600) == "ford/1"
+  expect desk.call("b", each("01T12:06", "01T12:57", "01T13:00")) == "ERR overlap"
+  expect desk.send("BREAK b 2027-03-01T13:00:01Z 60") == "OK 1\nfiat/1 30 fiat cars"
+}
+
 test "a report says what became of the spot, and may be repeated" {
   var desk = Desk {}
   desk.queue("ford")
@@ -61,6 +69,16 @@ test "a list isn't given out again once one of its spots has been taken back" {
   expect desk.call("a-delayed", "01T12:01") == "ford/1"
 }
 
+test "a list isn't given out again while only some of its spots have outcomes" {
+  var desk = Desk {}
+  for name in ["ford", "coke"] { desk.queue(name) }
+  expect desk.call("a", "01T12:00") == "ford/1 coke/1"
+  spot = each("ford/1", "coke/1")
+  expect desk.send("REPORT a {spot} 0") == "OK missed"
+  expect desk.call("b", "01T13:00") == spot
+  expect desk.call("a", "01T12:00") == "ERR reported"
+}
+
 test "a break that was cut short frees the rest of its time" {
   var desk = Desk {}
   for name in ["ford", "coke", "visa"] { desk.queue(name) }
@@ -72,6 +90,19 @@ test "a break that was cut short frees the rest of its time" {
   expect desk.send("REPORT a visa/1 0") == "OK missed"
   expect desk.call("b", "01T12:01") == "ERR overlap"
   expect desk.call("b", "01T12:02") == "visa/1"
+}
+
+test "a clipped spot keeps the time for which it was on the air" {
+  var desk = Desk {}
+  for name in ["ford", "coke"] { desk.queue(name) }
+  expect desk.call("a", "01T12:00") == "ford/1 coke/1"
+  desk.set_time("01T12:00")
+  expect desk.send("REPORT a ford/1 {each(0, 10, 30)}").starts_with("OK")
+  expect desk.send("REPORT a coke/1 20") == "OK clipped"
+  expect desk.send("BREAK b 2027-03-01T12:00:{each(31, 50)}Z 60") == "ERR overlap"
+
+  desk.queue("visa")
+  expect desk.send("BREAK b 2027-03-01T12:00:51Z 60").contains("visa/1")
 }
 
 // Nothing has been heard of ford's spot since it was sent to a break an hour ago.

@@ -1,22 +1,25 @@
 // These tests run the real main on a simulated network, disk and clock.
 import tasks
 import server/scenarios {
-  checkpoint, move_clock, power_loss, send_sigterm, set_disk_fault, start, wait, write_bytes,
+  checkpoint, count_writes_containing, move_clock, power_loss, send_sigterm, set_disk_fault, start,
+  wait, write_bytes,
 }
+import ./refusal { Refusal }
 
 with scenarios
 
 const trucks = "QUEUE trucks ford cars 30 1 2000-01-01 2999-12-31 00:00-24:00 0s"
 const list_with_trucks = "OK 1\ntrucks/1 30 ford cars"
 
+const settings: [Str] = [
+  "--listen=127.0.0.1:8090",
+  "--zone=Europe/Paris",
+  "STAFF_TOKENS=ann:a-long-staff-token",
+  "PLAYBACK_TOKENS=deck:a-long-playback-token",
+]
+
 // Starts the server, and signs in on the connections "staff" and "playback".
 fn with_server(scenario: fn()) {
-  settings = [
-    "--listen=127.0.0.1:8090",
-    "--zone=Europe/Paris",
-    "STAFF_TOKENS=ann:a-long-staff-token",
-    "PLAYBACK_TOKENS=deck:a-long-playback-token",
-  ]
   scenarios.run(main, settings: settings, () => {
     sign_in("staff", :staff)
     sign_in("playback", :playback)
@@ -80,6 +83,26 @@ test "nothing runs for a client that doesn't sign in" {
     expect reply.bytes().starts_with("ERR sign_in")
     expect reply.is_closed()
     expect send("staff", "CONTRACT trucks").starts_with("ERR missing")
+  })
+}
+
+test "the server doesn't start if staff and playback share a token" {
+  scenarios.run(main, autostart: false, settings: settings, () => {
+    since = checkpoint()
+    start(["PLAYBACK_TOKENS=deck:a-long-playback-token,spare:a-long-staff-token"])
+    expect since.exit_codes() == [2]
+    expect since.was_logged("staff and playback share a token")
+  })
+}
+
+test "no token is logged or saved, and a refusal doesn't say what was wrong with one" {
+  since = checkpoint()
+  with_server(() => {
+    token = each("a-long-staff-toke", "a-long-playback-token", "guess")
+    expect send("stranger", "AUTH staff {token}") == Refusal.sign_in.reply()
+    expect send("staff", trucks) == "OK"
+    expect count_writes_containing("trucks") > 0
+    expect count_writes_containing("a-long-") == 0 and not since.was_logged("a-long-")
   })
 }
 

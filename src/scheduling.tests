@@ -59,6 +59,16 @@ test "a make-good waits for the contract's hours, and goes out once" {
   expect desk.call("c", "02T14:00") == ""
 }
 
+test "a make-good can take the last seconds of its campaign" {
+  (zone_name, offset) = each(("UTC", "Z"), ("America/New_York", "-05:00"), ("Asia/Tokyo", "+09:00"))
+  var desk = Desk { state: State { zone_name } }
+  desk.queue("ford", last_day: 1)
+  expect desk.call("a", "01T12:00") == "ford/1"
+  expect desk.send("REPORT a ford/1 0") == "OK missed"
+  expect desk.send("BREAK b 2027-03-01T23:59:31{offset} 30") == "OK 0"
+  expect desk.send("BREAK c 2027-03-01T23:59:30{offset} 30") == "OK 1\nford/1 30 ford ford"
+}
+
 test "a make-good is spaced from a clipped airing, but not from one that nobody saw" {
   var clipped = after_noon_break(1), missed = after_noon_break(0)
   expect missed.call("a", "01T12:05") == "ford/1"
