@@ -2,13 +2,13 @@
 // Each is also safe to repeat, since a client that gets no reply can't know whether it was saved.
 import ./airtime { Span }
 import ./contracts { Terms }
-import ./lineups { Lineup }
+import ./lineups { Entry, Lineup }
 import ./names { Name, SpotId }
 import ./protocol { Airing, Command }
 import ./refusal { Refusal }
 import ./scheduling
-import ./spots { Outcome, Spot, Witness }
-import ./state { Break, Contract, State }
+import ./spots { Outcome, Placement, Spot, Witness }
+import ./state { Break, Contract, SpotTable, State }
 
 // Filling a break looks at every contract whose campaign hasn't ended.
 const max_open_contracts = 10_000
@@ -47,8 +47,36 @@ fn queue(edit state: State, name: Name, terms: Terms, now: Moment) {
   if open_contracts >= max_open_contracts { fail Refusal.full }
 
   state.contracts.insert(name, Contract { terms, position: state.contracts.size() })
-  for number in 1..=terms.spot_count {
-    state.spots.insert(SpotId { contract: name, number }, Spot(terms.length))
+  add_spots(edit state.spots, name, terms)
+}
+
+fn add_spots(edit spots: SpotTable, contract: Name, terms: Terms) {
+  claim are_added(old spots, spots, contract, terms.length, terms.spot_count)
+
+  for done in 0..terms.spot_count {
+    invariant are_added(old spots, spots, contract, terms.length, done)
+
+    spots.insert(SpotId { contract, number: done + 1 }, Spot(terms.length))
+  }
+}
+
+// The contract's first `count` spots are new and unsent, and no other spot has changed.
+spec fn are_added(
+  before: SpotTable,
+  after: SpotTable,
+  contract: Name,
+  length: Int,
+  count: Int,
+) -> Bool {
+  after.has_same_origin(before) and every id: SpotId {
+    if id.contract == contract and id.number <= count {
+      before.row(id) is none
+        and after.row(id) is some(spot)
+        and spot.length == length
+        and spot.placements.is_empty()
+    } else {
+      identical(after.row(id), before.row(id))
+    }
   }
 }
 
@@ -78,14 +106,42 @@ fn call_break(edit state: State, name: Name, span: Span, now: Moment) -> Lineup 
   if scheduling.runs_into_another_break(state, span) { fail Refusal.overlap }
 
   lineup = scheduling.plan(state, span)
-  for entry in lineup.entries {
-    var spot = state.spot(entry.spot)
-    spot.send(name, span)
-    state.spots.put(entry.spot, spot)
-  }
-
+  send_spots(edit state.spots, lineup.entries, name, span)
   state.breaks.insert(name, Break { span, lineup })
   lineup
+}
+
+fn send_spots(edit spots: SpotTable, entries: [Entry], name: Name, span: Span) {
+  claim are_sent(old spots, spots, entries, name, span)
+
+  for done, entry in entries {
+    invariant are_sent(old spots, spots, entries[..done], name, span)
+
+    var spot = spots.get(entry.spot) else panic("a spot is never removed")
+    spot.send(name, span)
+    spots.put(entry.spot, spot)
+  }
+}
+
+// Each entry's spot was free to go, and has this break as its one new attempt. No other changed.
+spec fn are_sent(
+  before: SpotTable,
+  after: SpotTable,
+  entries: [Entry],
+  name: Name,
+  span: Span,
+) -> Bool {
+  after.has_same_origin(before) and every id: SpotId {
+    if entries.any(it => it.spot == id) {
+      before.row(id) is some(was)
+        and after.row(id) is some(spot)
+        and was.can_go_in(span)
+        and spot.length == was.length
+        and spot.placements == was.placements + [Placement { break_name: name, span }]
+    } else {
+      identical(after.row(id), before.row(id))
+    }
+  }
 }
 
 fn settle(edit state: State, airing: Airing, witness: Witness, now: Moment) -> Text {

@@ -27,13 +27,14 @@ fn set_zone(name: Str) {
     fail config.exit_error(2, "there's no time zone named {name}")
   }
 
-  saved = database.state()
-  if saved.zone_name == name { return }
-  if saved.contracts.size() > 0 {
-    fail config.exit_error(2, "the saved contracts are in the time zone {saved.zone_name}")
-  }
+  if database.state().zone_name == name { return }
+  database.change(rules.no_caller(), (state, _) => {
+    if state.contracts.size() > 0 {
+      fail config.exit_error(2, "the saved contracts are in the time zone {state.zone_name}")
+    }
 
-  database.change(rules.no_caller(), (state, _) => { state.zone_name = name })
+    state.zone_name = name
+  })
 }
 
 fn serve(address: net.Address, tokens: Tokens) {

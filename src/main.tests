@@ -50,6 +50,17 @@ test "a confirmed contract survives a power failure" {
   })
 }
 
+test "the server doesn't start in another time zone once it has a contract" {
+  with_server(() => {
+    expect send("staff", trucks) == "OK"
+    send_sigterm()
+    since = checkpoint()
+    start(["--listen=127.0.0.1:8090", "--zone=Asia/Tokyo"])
+    expect since.exit_codes() == [2]
+    expect since.was_logged("the saved contracts are in the time zone")
+  })
+}
+
 test "a line that isn't a command closes the connection" {
   with_server(() => {
     reply = write_bytes("staff", "HELLO\n{trucks}\n", 1s)

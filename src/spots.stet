@@ -66,18 +66,30 @@ pub fn Spot.is_held(self, now: Moment) -> Bool {
 // Viewers may have seen some of it, unless someone has said that none of it aired.
 pub fn Placement.may_have_aired(self) -> Bool { @outcome?.seconds != 0 }
 
+// Whether this is the earlier spot with all of its attempts, and each outcome that they had.
+pub fn Spot.continues(self, earlier: Spot) -> Bool {
+  @length == earlier.length
+    and @placements.size >= earlier.placements.size
+    and every i, placement in earlier.placements {
+      @placements[i].break_name == placement.break_name
+        and @placements[i].span == placement.span
+        and (placement.outcome is none or @placements[i].outcome == placement.outcome)
+    }
+}
+
 pub fn Spot.send(edit self, break_name: Name, span: Span) {
   require @can_go_in(span)
 
   // The earlier attempts stay on record.
   claim @placements == old @placements + [Placement { break_name, span }]
+  claim @continues(old self)
 
   @placements.push(Placement { break_name, span })
 }
 
 // Records how much of the spot aired in a break. Saying the same again changes nothing.
 pub fn Spot.settle(edit self, break_name: Name, outcome: Outcome, now: Moment) {
-  claim @placements.size == old @placements.size
+  claim @placements.size == old @placements.size and @continues(old self)
 
   // An outcome is final, and one for an earlier break is never taken for the make-good's.
   claim every i, placement in old @placements {

@@ -50,6 +50,8 @@ pub SpotIndexes is store.Indexes<SpotId, Spot> {
   }
 }
 
+pub type SpotTable = store.Table<SpotId, Spot, store.InMemory, SpotIndexes>
+
 pub data Break { span: Span, lineup: Lineup } where lineup.break_length == span.length
 
 pub data BreakIndexes { start: store.Index<Moment> }
@@ -61,7 +63,7 @@ pub BreakIndexes is store.Indexes<Name, Break> {
 pub data State {
   zone_name: Text = "UTC",  // the channel's clock, which contracts' dates and hours refer to
   contracts: store.Table<Name, Contract, store.InMemory, ContractIndexes> = store.Table(),
-  spots: store.Table<SpotId, Spot, store.InMemory, SpotIndexes> = store.Table(),
+  spots: SpotTable = store.Table(),
   breaks: store.Table<Name, Break, store.InMemory, BreakIndexes> = store.Table(),
 }
 
@@ -70,21 +72,30 @@ pub State is store.Tables
 pub const database = saved_state.Database<State>.new()
 
 pub State is saved_state.Stored {
+  // Each rule is checked at every save, and proved for every command, including any added later.
   fn rules(before: State, after: State, edit tx: saved_state.Tx) {
     terms_are_fixed = after.contracts.all_changes(
       before.contracts,
       (_, earlier, later) => earlier is none or earlier?.terms == later?.terms,
     )
-    tx.guard_rule("a contract's terms never change", terms_are_fixed)
+    kept_terms = tx.keeps_rule("a contract's terms never change", terms_are_fixed)
+    proved require kept_terms
 
     lists_are_fixed = after.breaks.all_old_rows(before.breaks, _ => false)
-    tx.guard_rule("a list that's been sent never changes", lists_are_fixed)
+    kept_lists = tx.keeps_rule("a list that's been sent never changes", lists_are_fixed)
+    proved require kept_lists
 
-    spots_are_kept = after.spots.all_changes(before.spots, (_, _, later) => later is not none)
-    tx.guard_rule("a spot is never removed", spots_are_kept)
+    histories_are_kept = after.spots.all_changes(
+      before.spots,
+      (_, earlier, later) => earlier is not some(was)
+        or (later is some(spot) and spot.continues(was)),
+    )
+    kept_histories = tx.keeps_rule("a spot and its history are never lost", histories_are_kept)
+    proved require kept_histories
 
     zone_is_fixed = after.zone_name == before.zone_name or before.contracts.size() == 0
-    tx.guard_rule("the time zone never changes under a contract", zone_is_fixed)
+    kept_zone = tx.keeps_rule("the time zone never changes under a contract", zone_is_fixed)
+    proved require kept_zone
   }
 }
 

@@ -1,15 +1,31 @@
 // These tests break each rule in `State.rules` on purpose, which the commands never do.
 import ./desk { Desk }
+import ./spots { AiredSeconds, Outcome }
 
-fn is_allowed(make_edit: fn(edit State)) -> Bool {
+const ford = SpotId { contract: "ford", number: 1 }
+
+// ford's spot was sent to the break "a" an hour ago, and is held unless it has been reported on.
+fn desk_after_break(reported: AiredSeconds? = none) -> Desk {
   var desk = Desk {}
   desk.queue("ford")
   expect desk.call("a", "01T12:00") == "ford/1"
+  desk.set_time("01T13:00")
+  if reported is some(seconds) {
+    expect desk.send("REPORT a ford/1 {seconds}").starts_with("OK")
+  }
 
-  var after = copy desk.state, tx = saved_state.fake_tx("", desk.now)
+  desk
+}
+
+fn Desk.broken_rule(self, make_edit: fn(edit State)) -> Text {
+  var after = copy @state, tx = saved_state.fake_tx("", @now)
   make_edit(edit after)
-  saved_state.run_rules(desk.state, after, edit tx)
-  tx.broken_rule is none
+  saved_state.run_rules(@state, after, edit tx)
+  "{tx.broken_rule?.text() else "none"}"
+}
+
+fn is_allowed(make_edit: fn(edit State)) -> Bool {
+  desk_after_break().broken_rule(make_edit) == "none"
 }
 
 test "a contract can be canceled, but its terms and its clock can't change" {
@@ -26,6 +42,35 @@ test "a contract can be canceled, but its terms and its clock can't change" {
 
 test "no contract, spot or break can be removed" {
   expect not is_allowed(state => state.contracts.remove("ford"))
-  expect not is_allowed(state => state.spots.remove(SpotId { contract: "ford", number: 1 }))
+  expect not is_allowed(state => state.spots.remove(ford))
   expect not is_allowed(state => state.breaks.remove("a"))
+}
+
+const history_rule = "a spot and its history are never lost"
+
+test "a fresh spot can't be put over one that's held, aired, clipped or missed" {
+  desk = desk_after_break(each(none, 30, 10, 0))
+  expect desk.broken_rule(state => state.spots.put(ford, Spot(30))) == history_rule
+}
+
+test "a spot that aired can't be saved as unreported, missed or too short" {
+  held = desk_after_break().state.spot(ford)
+  missed = desk_after_break(0).state.spot(ford)
+  aired = desk_after_break(30)
+
+  var longer = Spot(60)
+  longer.send("a", held.placements[0].span)
+  longer.settle("a", Outcome { seconds: 30, witness: :playback }, aired.now)
+  for spot in [held, missed, longer] {
+    expect aired.broken_rule(state => state.spots.put(ford, spot)) == history_rule
+  }
+}
+
+test "a held spot's attempt can't be moved to another break or time" {
+  desk = desk_after_break()
+  span = desk.state.placement("a", ford).span
+  (name, delay) = each(("b", 0s), ("a", 1h))
+  var moved = Spot(30)
+  moved.send(name, Span { ..span, start: span.start + delay })
+  expect desk.broken_rule(state => state.spots.put(ford, moved)) == history_rule
 }
