@@ -35,6 +35,10 @@ pub fn Terms.permit(self, minutes: [LocalMinute]) -> Bool {
 
 // Whether a break is far enough from the others that carry this contract's spots.
 pub fn Terms.keep_spacing(self, span: Span, others: [Span]) -> Bool {
+  claim result == every other in others {
+    span.start - other.end() >= @spacing or other.start - span.end() >= @spacing
+  }
+
   // Wherever two spots fall in their breaks, a viewer doesn't see them too close together.
   claim if result {
     every other in others {

@@ -1,9 +1,11 @@
 // Chooses the spots for a break.
 import time
+import server/store
 import ./airtime { LocalMinute, Span }
 import ./contracts { Terms }
 import ./lineups { Entry, Lineup }
 import ./names { Name, SpotId, SpotNumber }
+import ./spots { Spot }
 import ./state { Break, State }
 
 const longest_break = Duration.from_seconds(names.max_length)
@@ -21,13 +23,26 @@ pub fn plan(state: State, span: Span) -> Lineup {
     honors_contract(state, span, span.local_minutes(state.zone()), entry)
   }
 
+  // Two of a contract's spots in one break would have no spacing at all.
+  claim result.entries.all_distinct(it => it.spot.contract)
+
   minutes = span.local_minutes(state.zone())
-  not_ended = state.contracts.all_by(it => it.last_day).from(state.date_at(span.start)).keys()
+  not_ended = open_contracts(state, state.date_at(span.start))
   candidates = not_ended.filter_map(name => candidate(state, name, span, minutes))
   prove every each in candidates { honors_contract(state, span, minutes, each.entry) }
+  prove candidates.all_distinct(it => it.entry.spot.contract)
   entries = candidates.sorted_by(it => it.urgency).map(it => it.entry)
   prove every entry in entries { honors_contract(state, span, minutes, entry) }
+  prove entries.all_distinct(it => it.spot.contract)
   lineups.fill(span.length, entries)
+}
+
+// The contracts that aren't canceled, and whose campaigns haven't ended by this day.
+fn open_contracts(state: State, day: time.Date) -> List<Name> {
+  claim result.all_distinct(name => name)
+
+  // An index gives a row once for each of its keys. The Set shows the proof that it's only once.
+  Set.of(state.contracts.all_by(it => it.last_day).from(day).keys()).keys()
 }
 
 // An entry has its contract's details, and the break is within that contract's dates, hours and
@@ -39,18 +54,32 @@ spec fn honors_contract(state: State, span: Span, minutes: [LocalMinute], entry:
     and entry.category == terms.category
     and entry.length == terms.length
     and terms.permit(minutes)
-    and terms.keep_spacing(span, airings_near(state, name, terms, span))
+    and is_spaced(state, name, terms.spacing, span)
+}
+
+// The break is far enough from each one in which any of the contract's spots has aired, or may yet.
+spec fn is_spaced(state: State, contract: Name, spacing: Duration, span: Span) -> Bool {
+  every id: SpotId {
+    if id.contract == contract and state.spots.row(id) is some(spot) {
+      every other in spot.placements {
+        other.outcome?.seconds == 0
+          or span.start - other.span.end() >= spacing
+          or other.span.start - span.end() >= spacing
+      }
+    }
+  }
 }
 
 // A contract offers a break one spot at most.
 fn candidate(state: State, name: Name, span: Span, minutes: [LocalMinute]) -> Candidate? {
   claim if result is some(offered) { honors_contract(state, span, minutes, offered.entry) }
+  claim if result is some(offered) { offered.entry.spot.contract == name }
 
   contract = state.contract(name)
   terms = contract.terms
   if not terms.permit(minutes) { return none }
   spot = SpotId { contract: name, number: try next_spot(state, name, span) }
-  if not terms.keep_spacing(span, airings_near(state, name, terms, span)) { return none }
+  if not keeps_spacing(state, name, terms, span) { return none }
 
   Candidate {
     entry: Entry {
@@ -74,15 +103,56 @@ fn next_spot(state: State, contract: Name, span: Span) -> SpotNumber? {
   state.spots.all_with_key(it => it.unsent, contract).limit(1).keys().first()?.number
 }
 
-// The breaks in which a contract's spots have aired or may air, leaving out those that are too far
-// from the span for its spacing to matter.
-fn airings_near(state: State, contract: Name, terms: Terms, span: Span) -> List<Span> {
-  state.spots
-    .all_by(it => it.on_air_at)
-    .from((contract, span.start - terms.spacing - longest_break))
-    .through((contract, span.end() + terms.spacing))
-    .values()
-    .flat_map(spot => spot.placements.filter(it => it.may_have_aired()).map(it => it.span))
+fn keeps_spacing(state: State, contract: Name, terms: Terms, span: Span) -> Bool {
+  claim result == is_spaced(state, contract, terms.spacing, span)
+
+  // Any other break is too far from the span for the spacing to matter.
+  first = span.start - terms.spacing - longest_break
+  last = span.end() + terms.spacing
+  spots_on_air(state, contract, first, last).all(spot => {
+    terms.keep_spacing(span, spot.placements.filter(it => it.may_have_aired()).map(it => it.span))
+  })
+}
+
+// The contract's spots that have aired, or may yet, in a break that starts within these times.
+fn spots_on_air(state: State, contract: Name, first: Moment, last: Moment) -> List<Spot> {
+  claim every id: SpotId, i: Size {
+    if id.contract == contract
+        and state.spots.row(id) is some(spot)
+        and spot.placements.get(i) is some(placement)
+        and placement.may_have_aired()
+        and first <= placement.span.start <= last {
+      result.has(spot)
+    }
+  }
+
+  claim every spot in result {
+    any id: SpotId { id.contract == contract and state.spots.row(id) == spot }
+  }
+
+  low: store.Prefix<(Name, Moment)> = (contract, first)
+  high: store.Prefix<(Name, Moment)> = (contract, last)
+  prove every at: Moment {
+    if first <= at { not low.follows((contract, at)) }
+  }
+
+  prove every at: Moment {
+    if at <= last { high.follows((contract, at)) or high.covers((contract, at)) }
+  }
+
+  rows = state.spots.all_by(it => it.on_air_at).from(low).through(high).to_list()
+  prove every id: SpotId, i: Size {
+    if id.contract == contract
+        and state.spots.row(id) is some(spot)
+        and spot.placements.get(i) is some(placement)
+        and placement.may_have_aired()
+        and first <= placement.span.start <= last {
+      rows.map(row => row.0).has(id)
+    }
+  }
+
+  // The range has no other contract's spots, but a proof can't tell that of this index.
+  rows.filter(row => row.0.contract == contract).map(row => row.1)
 }
 
 // Two lists that overlap or touch would play as one, with nothing to keep rivals apart.

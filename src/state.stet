@@ -44,9 +44,18 @@ pub SpotIndexes is store.Indexes<SpotId, Spot> {
       :aired => {}
     }
 
-    for placement in spot.placements {
-      if placement.may_have_aired() { @on_air_at.add((id.contract, placement.span.start)) }
-    }
+    add_airings(edit @on_air_at, id.contract, spot.placements)
+  }
+}
+
+// The loop is kept out of `add_keys`, so that proofs can read which other keys that adds.
+fn add_airings(edit index: store.Index<(Name, Moment)>, contract: Name, placements: [Placement]) {
+  claim every it in placements {
+    if it.may_have_aired() { index.has((contract, it.span.start)) }
+  }
+
+  for placement in placements {
+    if placement.may_have_aired() { index.add((contract, placement.span.start)) }
   }
 }
 
