@@ -46,7 +46,7 @@ pub fn fill(break_length: Length, candidates: [Entry]) -> Lineup {
   lineup
 }
 
-spec fn Lineup.has_no_place_for(self, entry: Entry) -> Bool {
+pub spec fn Lineup.has_no_place_for(self, entry: Entry) -> Bool {
   @entries.size == max_entries
     or @entries.sum(each => each.length) + entry.length > @break_length
     or every place in 0..=@entries.size { is_beside_rival(@entries, place, entry) }

@@ -1,11 +1,10 @@
 // Chooses the spots for a break.
 import time
-import server/store
 import ./airtime { LocalMinute, Span }
 import ./contracts { Terms }
 import ./lineups { Entry, Lineup }
+import ./lookups { fell_short_before, is_open, is_unsent }
 import ./names { Name, SpotId, SpotNumber }
-import ./spots { Spot }
 import ./state { Break, State }
 
 const longest_break = Duration.from_seconds(names.max_length)
@@ -19,42 +18,71 @@ Urgency is Ordered
 
 pub fn plan(state: State, span: Span) -> Lineup {
   claim result.break_length == span.length
-  claim every entry in result.entries {
-    honors_contract(state, span, span.local_minutes(state.zone()), entry)
-  }
+
+  // Each spot is owed and honors its contract, whether it's a make-good or a first attempt.
+  claim every entry in result.entries { may_go(state, span, entry) }
 
   // Two of a contract's spots in one break would have no spacing at all.
   claim result.entries.all_distinct(it => it.spot.contract)
 
-  minutes = span.local_minutes(state.zone())
-  not_ended = open_contracts(state, state.date_at(span.start))
-  candidates = not_ended.filter_map(name => candidate(state, name, span, minutes))
-  prove every each in candidates { honors_contract(state, span, minutes, each.entry) }
-  prove candidates.all_distinct(it => it.entry.spot.contract)
-  entries = candidates.sorted_by(it => it.urgency).map(it => it.entry)
-  prove every entry in entries { honors_contract(state, span, minutes, entry) }
-  prove entries.all_distinct(it => it.spot.contract)
+  // No saved spot that may go is passed over while the list has a place for it.
+  claim every owed: Entry {
+    if may_go(state, span, owed) {
+      result.entries.any(it => takes_turn_of(state, it.spot, owed.spot))
+        or result.has_no_place_for(owed)
+    }
+  }
+
+  entries = offers(state, span)
   lineups.fill(span.length, entries)
 }
 
-// The contracts that aren't canceled, and whose campaigns haven't ended by this day.
-fn open_contracts(state: State, day: time.Date) -> List<Name> {
-  claim result.all_distinct(name => name)
+// What each contract offers the break, with the most urgent first.
+fn offers(state: State, span: Span) -> List<Entry> {
+  claim every entry in result { may_go(state, span, entry) }
+  claim result.all_distinct(it => it.spot.contract)
+  claim every owed: Entry {
+    if may_go(state, span, owed) { result.any(it => takes_turn_of(state, it.spot, owed.spot)) }
+  }
 
-  // An index gives a row once for each of its keys. The Set shows the proof that it's only once.
-  Set.of(state.contracts.all_by(it => it.last_day).from(day).keys()).keys()
+  minutes = span.local_minutes(state.zone())
+  not_ended = lookups.open_contracts(state, state.date_at(span.start))
+  candidates = not_ended.filter_map(name => candidate(state, name, span, minutes))
+  prove every each in candidates { may_go(state, span, each.entry) }
+  prove candidates.all_distinct(it => it.entry.spot.contract)
+  prove every owed: Entry {
+    if may_go(state, span, owed) {
+      candidates.any(it => takes_turn_of(state, it.entry.spot, owed.spot))
+    }
+  } by {
+    prove not_ended.has(owed.spot.contract)
+    prove candidate(state, owed.spot.contract, span, minutes) is some(it) and candidates.has(it)
+  }
+
+  candidates.sorted_by(it => it.urgency).map(it => it.entry)
 }
 
-// An entry has its contract's details, and the break is within that contract's dates, hours and
-// spacing. It's the same for a make-good as for a first attempt.
-spec fn honors_contract(state: State, span: Span, minutes: [LocalMinute], entry: Entry) -> Bool {
+// The entry is a spot that's free to go, with its contract's details, and the break is within that
+// contract's dates, hours and spacing.
+pub spec fn may_go(state: State, span: Span, entry: Entry) -> Bool {
   name = entry.spot.contract
   terms = state.contracts.row(name)?.terms else return false
-  entry.advertiser == terms.advertiser
+  is_open(state, name, state.date_at(span.start))
+    and is_free(state, entry.spot, span)
+    and entry.advertiser == terms.advertiser
     and entry.category == terms.category
     and entry.length == terms.length
-    and terms.permit(minutes)
+    and terms.permit(span.local_minutes(state.zone()))
     and is_spaced(state, name, terms.spacing, span)
+}
+
+spec fn is_free(state: State, id: SpotId, span: Span) -> Bool {
+  is_unsent(state, id) or fell_short_before(state, id, span.start)
+}
+
+// A break has one spot of a contract, and an unsent one never takes the turn of a make-good.
+spec fn takes_turn_of(state: State, chosen: SpotId, owed: SpotId) -> Bool {
+  chosen.contract == owed.contract and (is_unsent(state, owed) or not is_unsent(state, chosen))
 }
 
 // The break is far enough from each one in which any of the contract's spots has aired, or may yet.
@@ -72,8 +100,20 @@ spec fn is_spaced(state: State, contract: Name, spacing: Duration, span: Span) -
 
 // A contract offers a break one spot at most.
 fn candidate(state: State, name: Name, span: Span, minutes: [LocalMinute]) -> Candidate? {
-  claim if result is some(offered) { honors_contract(state, span, minutes, offered.entry) }
   claim if result is some(offered) { offered.entry.spot.contract == name }
+  claim if minutes == span.local_minutes(state.zone())
+      and is_open(state, name, state.date_at(span.start))
+      and result is some(offered) {
+    may_go(state, span, offered.entry)
+  }
+
+  claim every owed: Entry {
+    if minutes == span.local_minutes(state.zone())
+        and owed.spot.contract == name
+        and may_go(state, span, owed) {
+      result is some(offered) and takes_turn_of(state, offered.entry.spot, owed.spot)
+    }
+  }
 
   contract = state.contract(name)
   terms = contract.terms
@@ -98,9 +138,15 @@ fn candidate(state: State, name: Name, span: Span, minutes: [LocalMinute]) -> Ca
 
 // The spot that was missed earliest, or else the first that's never been sent.
 fn next_spot(state: State, contract: Name, span: Span) -> SpotNumber? {
-  missed = state.spots.all_by(it => it.missed_at).under(contract).before((contract, span.start))
-  if missed.limit(1).keys() is [id] { return id.number }
-  state.spots.all_with_key(it => it.unsent, contract).limit(1).keys().first()?.number
+  claim if result is some(number) { is_free(state, SpotId { contract, number }, span) }
+  claim every owed: SpotId {
+    if owed.contract == contract and is_free(state, owed, span) {
+      result is some(number) and takes_turn_of(state, SpotId { contract, number }, owed)
+    }
+  }
+
+  missed = lookups.first_missed(state, contract, before: span.start)
+  (missed else lookups.first_unsent(state, contract))?.number
 }
 
 fn keeps_spacing(state: State, contract: Name, terms: Terms, span: Span) -> Bool {
@@ -109,50 +155,9 @@ fn keeps_spacing(state: State, contract: Name, terms: Terms, span: Span) -> Bool
   // Any other break is too far from the span for the spacing to matter.
   first = span.start - terms.spacing - longest_break
   last = span.end() + terms.spacing
-  spots_on_air(state, contract, first, last).all(spot => {
+  lookups.spots_on_air(state, contract, first, last).all(spot => {
     terms.keep_spacing(span, spot.placements.filter(it => it.may_have_aired()).map(it => it.span))
   })
-}
-
-// The contract's spots that have aired, or may yet, in a break that starts within these times.
-fn spots_on_air(state: State, contract: Name, first: Moment, last: Moment) -> List<Spot> {
-  claim every id: SpotId, i: Size {
-    if id.contract == contract
-        and state.spots.row(id) is some(spot)
-        and spot.placements.get(i) is some(placement)
-        and placement.may_have_aired()
-        and first <= placement.span.start <= last {
-      result.has(spot)
-    }
-  }
-
-  claim every spot in result {
-    any id: SpotId { id.contract == contract and state.spots.row(id) == spot }
-  }
-
-  low: store.Prefix<(Name, Moment)> = (contract, first)
-  high: store.Prefix<(Name, Moment)> = (contract, last)
-  prove every at: Moment {
-    if first <= at { not low.follows((contract, at)) }
-  }
-
-  prove every at: Moment {
-    if at <= last { high.follows((contract, at)) or high.covers((contract, at)) }
-  }
-
-  rows = state.spots.all_by(it => it.on_air_at).from(low).through(high).to_list()
-  prove every id: SpotId, i: Size {
-    if id.contract == contract
-        and state.spots.row(id) is some(spot)
-        and spot.placements.get(i) is some(placement)
-        and placement.may_have_aired()
-        and first <= placement.span.start <= last {
-      rows.map(row => row.0).has(id)
-    }
-  }
-
-  // The range has no other contract's spots, but a proof can't tell that of this index.
-  rows.filter(row => row.0.contract == contract).map(row => row.1)
 }
 
 // Two lists that overlap or touch would play as one, with nothing to keep rivals apart.

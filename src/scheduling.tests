@@ -101,6 +101,16 @@ test "a make-good goes before its contract's unsent spots, and can be made good 
   expect desk.call("b", "01T12:20") == "ford/1"
 }
 
+test "of a contract's make-goods, the one that was missed earliest goes first" {
+  var desk = Desk {}
+  desk.queue("ford", count: 2)
+  expect desk.call("a", "01T13:00") == "ford/1"
+  expect desk.call("b", "01T12:00") == "ford/2"
+  for line in ["REPORT a ford/1 0", "REPORT b ford/2 0"] { expect desk.send(line) == "OK missed" }
+  expect desk.call("c", "01T14:00") == "ford/2"
+  expect desk.call("d", "01T15:00") == "ford/1"
+}
+
 test "a make-good goes before other contracts, unless they end sooner" {
   var desk = Desk {}
   desk.queue("coke", hours: "13:00-14:00")

@@ -1,0 +1,135 @@
+// The searches of the tables' indexes that filling a break relies on. Each claims to miss no row.
+// Their steps tell the prover how a range's bounds compare with the keys in it.
+import time
+import server/store
+import ./names { Name, SpotId }
+import ./spots { Spot }
+import ./state { State }
+
+pub spec fn is_open(state: State, name: Name, day: time.Date) -> Bool {
+  state.contracts.row(name) is some(contract)
+    and not contract.is_canceled
+    and day <= contract.terms.campaign.last_day
+}
+
+// The contracts that aren't canceled, and whose campaigns haven't ended by this day.
+pub fn open_contracts(state: State, day: time.Date) -> List<Name> {
+  claim result.all_distinct(name => name)
+  claim every name: Name { result.has(name) == is_open(state, name, day) }
+
+  found = contracts_from(state, day)
+  prove every name: Name { found.has(name) == is_open(state, name, day) } by {
+    if state.contracts.row(name) is some(contract) {
+      keys_are_in_date_order(contract.terms.campaign.last_day, name, day)
+    }
+  }
+
+  // An index gives a row once for each of its keys. The Set shows the proof that it's only once.
+  Set.of(found).keys()
+}
+
+fn contracts_from(state: State, day: time.Date) -> List<Name> {
+  claim every name: Name {
+    if has_key_from(state, name, day) { result.has(name) }
+  }
+
+  claim every name in result { has_key_from(state, name, day) }
+
+  state.contracts.all_by(it => it.last_day).from(day).keys()
+}
+
+spec fn has_key_from(state: State, name: Name, day: time.Date) -> Bool {
+  state.contracts.row(name) is some(contract)
+    and not contract.is_canceled
+    and not is_key_before(contract.terms.campaign.last_day, name, day)
+}
+
+spec fn is_key_before(last_day: time.Date, name: Name, day: time.Date) -> Bool {
+  bound: store.Prefix<(time.Date, Name)> = day
+  bound.follows((last_day, name))
+}
+
+proof fn keys_are_in_date_order(last_day: time.Date, name: Name, day: time.Date) {
+  claim is_key_before(last_day, name, day) == (last_day < day)
+}
+
+// Of the contract's spots that need a make-good, the one that was missed earliest.
+pub fn first_missed(state: State, contract: Name, before: Moment) -> SpotId? {
+  claim if result is some(id) {
+    id.contract == contract and fell_short_before(state, id, before)
+  }
+
+  claim every id: SpotId {
+    if id.contract == contract and fell_short_before(state, id, before) { result is not none }
+  }
+
+  own: store.Prefix<(Name, Moment)> = contract
+  high: store.Prefix<(Name, Moment)> = (contract, before)
+  prove every at: Moment {
+    own.covers((contract, at)) and (at >= before or high.follows((contract, at)))
+  }
+
+  state.spots.all_by(it => it.missed_at).under(own).before(high).limit(1).keys().first()
+}
+
+// The spot's latest break started before then, and it's known to have aired for less than its
+// length.
+pub spec fn fell_short_before(state: State, id: SpotId, start: Moment) -> Bool {
+  spot = state.spots.row(id) else return false
+  latest = spot.placements.last() else return false
+  latest.outcome is some(outcome) and outcome.seconds < spot.length and latest.span.start < start
+}
+
+pub fn first_unsent(state: State, contract: Name) -> SpotId? {
+  claim if result is some(id) { id.contract == contract and is_unsent(state, id) }
+  claim every id: SpotId {
+    if id.contract == contract and is_unsent(state, id) { result is not none }
+  }
+
+  state.spots.all_with_key(it => it.unsent, contract).limit(1).keys().first()
+}
+
+pub spec fn is_unsent(state: State, id: SpotId) -> Bool {
+  state.spots.row(id) is some(spot) and spot.placements.is_empty()
+}
+
+// The contract's spots that have aired, or may yet, in a break that starts within these times.
+pub fn spots_on_air(state: State, contract: Name, first: Moment, last: Moment) -> List<Spot> {
+  claim every id: SpotId, i: Size {
+    if id.contract == contract
+        and state.spots.row(id) is some(spot)
+        and spot.placements.get(i) is some(placement)
+        and placement.may_have_aired()
+        and first <= placement.span.start <= last {
+      result.has(spot)
+    }
+  }
+
+  claim every spot in result {
+    any id: SpotId { id.contract == contract and state.spots.row(id) == spot }
+  }
+
+  low: store.Prefix<(Name, Moment)> = (contract, first)
+  high: store.Prefix<(Name, Moment)> = (contract, last)
+  prove every at: Moment {
+    if first <= at { not low.follows((contract, at)) }
+  }
+
+  prove every at: Moment {
+    if at <= last { high.follows((contract, at)) or high.covers((contract, at)) }
+  }
+
+  rows = state.spots.all_by(it => it.on_air_at).from(low).through(high).to_list()
+  prove every id: SpotId, i: Size {
+    if id.contract == contract
+        and state.spots.row(id) is some(spot)
+        and spot.placements.get(i) is some(placement)
+        and placement.may_have_aired()
+        and first <= placement.span.start <= last {
+      rows.map(row => row.0).has(id)
+    }
+  }
+
+  // The range has no other contract's spots, but a proof can't tell that of this index.
+  rows.filter(row => row.0.contract == contract).map(row => row.1)
+}
