@@ -15,6 +15,11 @@ const max_open_contracts = 10_000
 
 // Returns the reply.
 pub fn run(edit state: State, command: Command, caller: Str, now: Moment) -> Text {
+  // Playback is sent the saved list.
+  claim if succeeds and command is :call_break(name, _) {
+    state.breaks.row(name) is some(saved) and result == list_reply(saved.lineup)
+  }
+
   match command {
     :queue(contract, terms) => {
       queue(edit state, contract, terms, now)
@@ -24,18 +29,30 @@ pub fn run(edit state: State, command: Command, caller: Str, now: Moment) -> Tex
       cancel(edit state, contract, now)
       "OK"
     }
-    :call_break(name, span) => {
-      lineup = call_break(edit state, name, span, now)
-      protocol.listing(
-        lineup.entries.map(it => "{it.spot} {it.length} {it.advertiser} {it.category}")
-      )
-    }
+    :call_break(name, span) => list_reply(call_break(edit state, name, span, now))
     :report(airing) => settle(edit state, airing, :playback, now)
     :review(airing) => settle(edit state, airing, :reviewer(caller), now)
   }
 }
 
+fn list_reply(lineup: Lineup) -> Text {
+  protocol.listing(lineup.entries.map(it => "{it.spot} {it.length} {it.advertiser} {it.category}"))
+}
+
 fn queue(edit state: State, name: Name, terms: Terms, now: Moment) {
+  claim if succeeds {
+    state.contracts.row(name) is some(saved) and saved.terms == terms and not saved.is_canceled
+  }
+
+  // A new contract is owed all of its spots, and queuing it again adds none.
+  claim if succeeds {
+    if (old state).contracts.has(name) {
+      identical(state, old state)
+    } else {
+      are_added(old state.spots, state.spots, name, terms.length, terms.spot_count)
+    }
+  }
+
   if state.contracts.get(name) is some(existing) {
     if existing.terms != terms or existing.is_canceled { fail Refusal.exists }
     return
@@ -91,6 +108,25 @@ fn cancel(edit state: State, name: Name, now: Moment) {
 }
 
 fn call_break(edit state: State, name: Name, span: Span, now: Moment) -> Lineup {
+  // The list that's returned is the one that's saved.
+  claim if succeeds { state.breaks.row(name) == Break { span, lineup: result } }
+
+  // A new break gets the plan's list, and just that list's spots are recorded as sent to it.
+  claim if not (old state).breaks.has(name) {
+    succeeds == (span.start >= now and not scheduling.runs_into_another_break(old state, span))
+  }
+
+  claim if succeeds and not (old state).breaks.has(name) {
+    result == scheduling.plan(old state, span)
+      and are_sent(old state.spots, state.spots, result.entries, name, span)
+  }
+
+  // A list is only given again while none of its spots can have gone to another break.
+  claim if succeeds and (old state).breaks.has(name) {
+    identical(state, old state)
+      and every entry in result.entries { is_waiting_on(state, entry.spot, name) }
+  }
+
   if state.breaks.get(name) is some(sent) {
     if sent.span != span { fail Refusal.exists }
 
@@ -109,6 +145,14 @@ fn call_break(edit state: State, name: Name, span: Span, now: Moment) -> Lineup 
   send_spots(edit state.spots, lineup.entries, name, span)
   state.breaks.insert(name, Break { span, lineup })
   lineup
+}
+
+// The spot's latest attempt is in this break, and has no outcome.
+spec fn is_waiting_on(state: State, id: SpotId, break_name: Name) -> Bool {
+  spot = state.spots.row(id) else return false
+  spot.placements.last() is some(latest)
+    and latest.break_name == break_name
+    and latest.outcome is none
 }
 
 fn send_spots(edit spots: SpotTable, entries: [Entry], name: Name, span: Span) {
@@ -145,6 +189,14 @@ spec fn are_sent(
 }
 
 fn settle(edit state: State, airing: Airing, witness: Witness, now: Moment) -> Text {
+  // What's confirmed is on record, and no other spot is touched.
+  claim if succeeds {
+    state.spots.row(airing.spot) is some(spot)
+      and spot.has_outcome(airing.break_name, airing.seconds)
+  }
+
+  claim if succeeds { state.spots.differs_only_at(old state.spots, airing.spot) }
+
   var spot = state.spots.get(airing.spot) else fail Refusal.missing
   outcome = Outcome { seconds: airing.seconds, witness }
   spot.settle(airing.break_name, outcome, now)

@@ -91,6 +91,8 @@ pub fn Spot.send(edit self, break_name: Name, span: Span) {
 pub fn Spot.settle(edit self, break_name: Name, outcome: Outcome, now: Moment) {
   claim @placements.size == old @placements.size and @continues(old self)
 
+  claim if succeeds { @has_outcome(break_name, outcome.seconds) }
+
   // An outcome is final, and one for an earlier break is never taken for the make-good's.
   claim every i, placement in old @placements {
     if placement.outcome is not none or placement.break_name != break_name {
@@ -113,4 +115,10 @@ pub fn Spot.settle(edit self, break_name: Name, outcome: Outcome, now: Moment) {
   if outcome.seconds > @length { fail Refusal.bad_seconds }
   if outcome.seconds > 0 and now < placement.span.start { fail Refusal.early }
   @placements[index].outcome = outcome
+}
+
+pub spec fn Spot.has_outcome(self, break_name: Name, seconds: AiredSeconds) -> Bool {
+  any it in @placements {
+    it.break_name == break_name and it.outcome?.seconds == seconds
+  }
 }
