@@ -4,7 +4,7 @@ import time
 import server/store
 import ./names { Name, SpotId }
 import ./spots { Spot }
-import ./state { State }
+import ./state { Break, State }
 
 pub spec fn is_open(state: State, name: Name, day: time.Date) -> Bool {
   state.contracts.row(name) is some(contract)
@@ -132,4 +132,15 @@ pub fn spots_on_air(state: State, contract: Name, first: Moment, last: Moment) -
 
   // The range has no other contract's spots, but a proof can't tell that of this index.
   rows.filter(row => row.0.contract == contract).map(row => row.1)
+}
+
+pub fn breaks_starting(state: State, first: Moment, last: Moment) -> List<(Name, Break)> {
+  claim every (name, sent) in result { state.breaks.row(name) == sent and sent.span.start <= last }
+  claim every name: Name {
+    if state.breaks.row(name) is some(sent) and first <= sent.span.start <= last {
+      result.has((name, sent))
+    }
+  }
+
+  state.breaks.all_by(it => it.start).from(first).through(last).to_list()
 }

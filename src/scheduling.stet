@@ -162,17 +162,59 @@ fn keeps_spacing(state: State, contract: Name, terms: Terms, span: Span) -> Bool
 
 // Two lists that overlap or touch would play as one, with nothing to keep rivals apart.
 pub fn runs_into_another_break(state: State, span: Span) -> Bool {
-  nearby = state.breaks.all_by(it => it.start).from(span.start - longest_break).through(span.end())
-  nearby.to_list()
-    .any(((name, other)) => on_air_until(state, name, other) is some(end) and end >= span.start)
+  claim result == any name: Name {
+    state.breaks.row(name) is some(other)
+      and other.span.start <= span.end()
+      and may_be_playing(state, name, other, span.start)
+  }
+
+  nearby = lookups.breaks_starting(state, first: span.start - longest_break, last: span.end())
+  nearby.any(((name, other)) => on_air_until(state, name, other) is some(end) and end >= span.start)
+}
+
+// One of the break's spots was, or may have been, still on the air or to come at this time.
+spec fn may_be_playing(state: State, name: Name, sent: Break, at: Moment) -> Bool {
+  any i in 0..sent.lineup.entries.size {
+    latest_end(state, name, sent, i) is some(end) and at <= end
+  }
+}
+
+// The latest time at which the list's entry `i` can have left the air, or none if it was missed.
+spec fn latest_end(state: State, name: Name, sent: Break, i: Int) -> Moment? {
+  claim if result is some(end) { end <= sent.span.end() }
+
+  entries = sent.lineup.entries
+  entry = try entries.get(i)
+  placement = try state.spots.row(entry.spot)?.placements.first_where(it => it.break_name == name)
+  outcome = placement.outcome else return sent.span.end()
+  if outcome.seconds == 0 { return none }
+  prove entries[..i].sum(it => it.length) + entry.length <= entries.sum(it => it.length)
+  sent.span.start + 1s * (entries[..i].sum(it => it.length) + min(outcome.seconds, entry.length))
 }
 
 // A break that's known to have been cut short or dropped frees the rest of its time, so that
 // playback can try again straight away.
 fn on_air_until(state: State, name: Name, sent: Break) -> Moment? {
+  claim if result is some(last) {
+    last <= sent.span.end() and may_be_playing(state, name, sent, last)
+  }
+
+  claim every i in 0..sent.lineup.entries.size {
+    if latest_end(state, name, sent, i) is some(its_end) {
+      result is some(last) and its_end <= last
+    }
+  }
+
   var cue = sent.span.start, end: Moment? = none
-  for entry in sent.lineup.entries {
+  for done, entry in sent.lineup.entries {
+    invariant cue == sent.span.start + 1s * sent.lineup.entries[..done].sum(it => it.length)
+    invariant if end is some(last) { last <= cue and may_be_playing(state, name, sent, last) }
+    invariant every i in 0..done {
+      if latest_end(state, name, sent, i) is some(its_end) { end is some(last) and its_end <= last }
+    }
+
     outcome = state.placement(name, entry.spot).outcome else return sent.span.end()
+    if outcome.seconds > entry.length { panic("a report of more than a spot's length is refused") }
     if outcome.seconds > 0 { end = cue + Duration.from_seconds(outcome.seconds) }
     cue += Duration.from_seconds(entry.length)
   }
