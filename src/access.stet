@@ -41,6 +41,10 @@ pub fn sign_in(socket: net.Conn, line: [u8], tokens: Tokens) -> Caller {
 
 // Staff can't report, since that would be a way round a review, which records who made it.
 pub fn Caller.may_ask(self, request: Request) -> Bool {
+  // Only staff can release a held spot by a review, and they can't pose as playback.
+  claim if request is :command(:review(_)) { result == (@role == :staff) }
+  claim if request is :command(:report(_)) { result == (@role == :playback) }
+
   match request {
     :query(_) => true
     :command(:queue(_, _) | :cancel(_) | :review(_)) => @role is :staff

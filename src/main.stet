@@ -12,8 +12,13 @@ import server/listener
 import server/rules
 import server/saved_state
 import ./access { Tokens }
+import ./commands
 import ./state { database }
 import ./talk
+
+// There's no other way to run a command, or to write, than the one that checks the caller's role.
+claim never uses commands.run except [talk.respond]
+claim never uses saved_state.Database.change except [talk.respond, set_zone]
 
 data Options is cli.Cli {
   listen: net.Address,  // where clients connect

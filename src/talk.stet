@@ -3,12 +3,13 @@ import error
 import net
 import server/listener
 import server/rules
+import server/saved_state
 import ./access { Caller, Tokens }
 import ./commands
 import ./protocol
 import ./queries
 import ./refusal { Refusal }
-import ./state { database }
+import ./state { State, database }
 
 const max_line_size = 1_024
 const signed_in_idle_timeout = 2h  // A live program can run that long without a break.
@@ -48,6 +49,15 @@ pub fn handle_connection(edit connection: listener.Connection, tokens: Tokens) {
 }
 
 fn respond(caller: Caller, line: [u8]) -> Text {
+  // A command runs only if the caller's role allows it, and is confirmed only once it's saved.
+  claim before commands.run(_, command, name, _) {
+    caller.may_ask(:command(command)) and name == caller.name
+  }
+
+  claim if succeeds and protocol.parse(line) returns request and request is :command(_) {
+    any saved_state.Database<State>.change<Text>(_, _, _) returned reply { reply == result }
+  }
+
   request = protocol.parse(line)
   if not caller.may_ask(request) { fail Refusal.forbidden }
   match request {
