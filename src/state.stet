@@ -102,10 +102,40 @@ pub State is saved_state.Stored {
     kept_histories = tx.keeps_rule("a spot and its history are never lost", histories_are_kept)
     proved require kept_histories
 
+    sends_are_listed = after.spots.all_changes(before.spots, (id, earlier, later) => {
+      later is not some(spot)
+        or spot.placements.size == (earlier?.placements.size else 0)
+        or (earlier is some(was) and is_sent_in_new_list(before, after, id, was, spot))
+    })
+
+    kept_sends =
+      tx.keeps_rule("a spot is only sent in a new list, and only if it's owed", sends_are_listed)
+    proved require kept_sends
+
+    lists_are_recorded = after.breaks.all_changes(before.breaks, (name, _, later) => {
+      later is not some(sent) or sent.lineup.entries.all(entry => {
+        after.spots.get(entry.spot) is some(spot)
+          and spot.placements.last() == Placement { break_name: name, span: sent.span }
+      })
+    })
+
+    kept_records = tx.keeps_rule("each spot in a new list is recorded as sent", lists_are_recorded)
+    proved require kept_records
+
     zone_is_fixed = after.zone_name == before.zone_name or before.contracts.size() == 0
     kept_zone = tx.keeps_rule("the time zone never changes under a contract", zone_is_fixed)
     proved require kept_zone
   }
+}
+
+// The spot was already known to be owed, so one change can't both write it off and replace it.
+fn is_sent_in_new_list(before: State, after: State, id: SpotId, was: Spot, spot: Spot) -> Bool {
+  latest = spot.placements.last() else return false
+  sent = after.breaks.get(latest.break_name) else return false
+  spot.placements.size == was.placements.size + 1
+    and was.can_go_in(latest.span)
+    and not before.breaks.has(latest.break_name)
+    and sent.lineup.entries.any(it => it.spot == id)
 }
 
 pub fn State.zone(self) -> Zone {

@@ -1,5 +1,5 @@
 // These tests break each rule in `State.rules` on purpose, which the commands never do.
-import ./desk { Desk }
+import ./desk { Desk, moment }
 import ./spots { AiredSeconds, Outcome }
 
 const ford = SpotId { contract: "ford", number: 1 }
@@ -73,4 +73,47 @@ test "a held spot's attempt can't be moved to another break or time" {
   var moved = Spot(30)
   moved.send(name, Span { ..span, start: span.start + delay })
   expect desk.broken_rule(state => state.spots.put(ford, moved)) == history_rule
+}
+
+const send_rule = "a spot is only sent in a new list, and only if it's owed"
+const list_rule = "each spot in a new list is recorded as sent"
+const later_span = Span { start: moment("2027-03-01T14:00:00Z"), length: 60 }
+
+fn send_ford(edit state: State) {
+  _ = state.spots.update(ford, spot => spot.send("b", later_span))
+}
+
+fn save_list(edit state: State, listed: [SpotId], span: Span = later_span) {
+  entries =
+    listed.map(spot => lineups.Entry { spot, advertiser: "ford", category: "ford", length: 30 })
+  state.breaks.insert("b", Break { span, lineup: lineups.fill(span.length, entries) })
+}
+
+test "a spot's new attempt and the list that has it are only saved together" {
+  desk = desk_after_break(0)
+  expect desk.broken_rule(state => {
+    send_ford(edit state)
+    save_list(edit state, [ford])
+  }) == "none"
+
+  expect desk.broken_rule(state => send_ford(edit state)) == send_rule
+  expect desk.broken_rule(state => {
+    send_ford(edit state)
+    save_list(edit state, [])
+  }) == send_rule
+
+  expect desk.broken_rule(state => save_list(edit state, [ford])) == list_rule
+  expect desk.broken_rule(state => {
+    send_ford(edit state)
+    save_list(edit state, [ford], Span { ..later_span, length: 90 })
+  }) == list_rule
+}
+
+test "one change can't write off a held spot and replace it" {
+  desk = desk_after_break()
+  expect desk.broken_rule(state => {
+    _ = state.spots.put(ford, desk_after_break(0).state.spot(ford))
+    send_ford(edit state)
+    save_list(edit state, [ford])
+  }) == send_rule
 }
