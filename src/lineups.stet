@@ -29,6 +29,10 @@ pub fn fill(break_length: Length, candidates: [Entry]) -> Lineup {
     result.entries.count(each => each == entry) <= candidates.count(each => each == entry)
   }
 
+  claim if candidates.all_distinct(it => it.spot.contract) {
+    result.entries.all_distinct(it => it.spot.contract)
+  }
+
   // A candidate is only left out if the finished list has no place for it.
   claim every entry in candidates { result.entries.has(entry) or result.has_no_place_for(entry) }
 

@@ -18,12 +18,7 @@ Urgency is Ordered
 
 pub fn plan(state: State, span: Span) -> Lineup {
   claim result.break_length == span.length
-
-  // Each spot is owed and honors its contract, whether it's a make-good or a first attempt.
-  claim every entry in result.entries { may_go(state, span, entry) }
-
-  // Two of a contract's spots in one break would have no spacing at all.
-  claim result.entries.all_distinct(it => it.spot.contract)
+  claim honors_contracts(state, span, result.entries)
 
   // No saved spot that may go is passed over while the list has a place for it.
   claim every owed: Entry {
@@ -33,8 +28,7 @@ pub fn plan(state: State, span: Span) -> Lineup {
     }
   }
 
-  entries = offers(state, span)
-  lineups.fill(span.length, entries)
+  lineups.fill(span.length, offers(state, span))
 }
 
 // What each contract offers the break, with the most urgent first.
@@ -62,9 +56,15 @@ fn offers(state: State, span: Span) -> List<Entry> {
   candidates.sorted_by(it => it.urgency).map(it => it.entry)
 }
 
+// It's the same for a make-good as for a first attempt. Two of a contract's spots in one break
+// would have no spacing at all.
+pub spec fn honors_contracts(state: State, span: Span, entries: [Entry]) -> Bool {
+  entries.all(entry => may_go(state, span, entry)) and entries.all_distinct(it => it.spot.contract)
+}
+
 // The entry is a spot that's free to go, with its contract's details, and the break is within that
 // contract's dates, hours and spacing.
-pub spec fn may_go(state: State, span: Span, entry: Entry) -> Bool {
+spec fn may_go(state: State, span: Span, entry: Entry) -> Bool {
   name = entry.spot.contract
   terms = state.contracts.row(name)?.terms else return false
   is_open(state, name, state.date_at(span.start))

@@ -8,6 +8,7 @@ import ./airtime { Span }
 import ./contracts { Terms }
 import ./lineups { Lineup }
 import ./names { Name, SpotId }
+import ./scheduling
 import ./spots { Placement, Spot }
 
 pub data Contract {
@@ -90,6 +91,25 @@ pub State is saved_state.Stored {
     kept_terms = tx.keeps_rule("a contract's terms never change", terms_are_fixed)
     proved require kept_terms
 
+    spots_are_queued = after.contracts.all_changes(before.contracts, (name, earlier, later) => {
+      earlier is not none
+        or later is not some(contract)
+        or after.has_every_spot(name, contract.terms)
+    })
+
+    kept_spots = tx.keeps_rule("a new contract has all of its spots", spots_are_queued)
+    proved require kept_spots
+
+    cancels_are_in_time = after.contracts.all_changes(before.contracts, (_, earlier, later) => {
+      earlier is not some(was)
+        or later?.is_canceled == was.is_canceled
+        or not (was.is_canceled or was.terms.campaign.has_ended(before.date_at(tx.now)))
+    })
+
+    kept_cancels =
+      tx.keeps_rule("a cancellation is final, and can't hide unplaced spots", cancels_are_in_time)
+    proved require kept_cancels
+
     lists_are_fixed = after.breaks.all_old_rows(before.breaks, _ => false)
     kept_lists = tx.keeps_rule("a list that's been sent never changes", lists_are_fixed)
     proved require kept_lists
@@ -125,6 +145,21 @@ pub State is saved_state.Stored {
     zone_is_fixed = after.zone_name == before.zone_name or before.contracts.size() == 0
     kept_zone = tx.keeps_rule("the time zone never changes under a contract", zone_is_fixed)
     proved require kept_zone
+
+    // This one is only proved, since it ranges over every spot of each contract.
+    if not tx.skips_proof {
+      proved require every name: Name {
+        if before.breaks.row(name) is none and after.breaks.row(name) is some(sent) {
+          scheduling.honors_contracts(before, sent.span, sent.lineup.entries)
+        }
+      }
+    }
+  }
+}
+
+fn State.has_every_spot(self, contract: Name, terms: Terms) -> Bool {
+  every number in 1..=terms.spot_count {
+    @spots.get(SpotId { contract, number })?.length == terms.length
   }
 }
 

@@ -117,3 +117,35 @@ test "one change can't write off a held spot and replace it" {
     save_list(edit state, [ford])
   }) == send_rule
 }
+
+const spots_rule = "a new contract has all of its spots"
+const cancel_rule = "a cancellation is final, and can't hide unplaced spots"
+
+test "a contract can't be saved without each of its spots, at its length" {
+  desk = desk_after_break()
+  contract = desk.state.contract("ford")
+  (length, count, broken) = each((30, 2, "none"), (30, 1, spots_rule), (29, 2, spots_rule))
+  expect desk.broken_rule(state => {
+    state.contracts.insert("fiat", Contract {
+      ..contract,
+      terms: Terms { ..contract.terms, spot_count: 2 },
+    })
+
+    for number in 1..=count {
+      state.spots.insert(SpotId { contract: "fiat", number }, Spot(length))
+    }
+  }) == broken
+}
+
+fn set_canceled(edit state: State, is_canceled: Bool) {
+  _ = state.contracts.update("ford", it => { it.is_canceled = is_canceled })
+}
+
+test "a contract can't be canceled after its campaign, or brought back" {
+  var ended = desk_after_break(0), canceled = desk_after_break(0)
+  ended.set_time("08T00:00")
+  expect ended.broken_rule(state => set_canceled(edit state, true)) == cancel_rule
+
+  expect canceled.send("CANCEL ford") == "OK"
+  expect canceled.broken_rule(state => set_canceled(edit state, false)) == cancel_rule
+}
