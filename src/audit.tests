@@ -23,31 +23,43 @@ data Order {
 
 data Slot { name: Text, start: Int, end: Int }
 
-data Play { order: Order, spot: Text, slot: Slot, aired: Int? = none }
+// `cue` is when the spot starts, if those before it air in full.
+data Play { order: Order, spot: Text, slot: Slot, cue: Int, aired: Int? = none }
 
-data Audit { desk: Desk, now: Int = 0, orders: List<Order> = [], plays: List<Play> = [] }
+// A break that was accepted, and the reply that it got.
+data Call { slot: Slot, reply: Text }
+
+data Audit {
+  desk: Desk,
+  now: Int = 0,
+  orders: List<Order> = [],
+  canceled: List<Text> = [],
+  calls: List<Call> = [],
+  plays: List<Play> = [],
+}
 
 test "random days of traffic keep every rule" (seed: u32) {
   var rng = random.new(seed)
   var audit = Audit { desk: Desk { state: State { zone_name: "Asia/Kolkata" }, now: moment_at(0) } }
   for _ in 0..8 { audit.queue(edit rng) }
 
-  for step in 0..80 {
-    match rng.below(4) {
-      0 => audit.wait(pick(edit rng, [60, 900, hour, 12 * hour]))
-      1 => audit.settle_some(edit rng)
-      else => {
-        start = audit.now + 60 * rng.below(90)
-        audit.call(Slot { name: "b{step}", start, end: start + pick(edit rng, [30, 60, 120, 180]) })
-      }
+  for step in 0..120 {
+    match rng.below(12) {
+      0 | 1 => audit.wait(pick(edit rng, [60, 900, hour, 12 * hour]))
+      2 | 3 | 4 => audit.settle_some(edit rng)
+      5 => audit.call_again(edit rng)
+      6 if rng.below(4) == 0 => audit.cancel(edit rng)
+      else => audit.call(audit.pick_slot(edit rng, "b{step}"))
     }
 
     audit.check_held()
   }
 
   audit.check_unplaced()
+  audit.check_tallies()
   audit.wait(3 * day)
   audit.check_unplaced()
+  audit.check_tallies()
 }
 
 fn pick(edit rng: random.Rng, choices: [Int]) -> Int { choices[rng.below(choices.size)] }
@@ -91,27 +103,72 @@ fn Audit.queue(edit self, edit rng: random.Rng) {
   @orders.push(order)
 }
 
+fn Audit.cancel(edit self, edit rng: random.Rng) {
+  order = @orders[rng.below(@orders.size)]
+  is_too_late = @has_ended(order) and not @canceled.has(order.name)
+  expect @desk.send("CANCEL {order.name}") == if is_too_late { "ERR ended" } else { "OK" }
+  if not is_too_late { @canceled.push(order.name) }
+}
+
+// Half of the breaks are within a second of a time at which some rule's answer changes.
+fn Audit.pick_slot(self, edit rng: random.Rng, name: Str) -> Slot {
+  length = pick(edit rng, [30, 60, 120, 180, 900, hour])
+  var edges: List<Int> = [@now, (@now / hour + 1) * hour - length, (@now / day + 1) * day - length]
+  for play in @plays.last_items(3) {
+    edges += [
+      play.cue + (play.aired else 0),
+      play.slot.end,
+      play.slot.end + play.order.spacing,
+      play.slot.start - length - play.order.spacing,
+    ]
+  }
+
+  start = if rng.below(2) == 0 {
+    @now + 60 * rng.below(90)
+  } else {
+    max(pick(edit rng, edges) + pick(edit rng, [-1, 0, 1]), 0)
+  }
+
+  Slot { name, start, end: start + length }
+}
+
+fn Audit.ask_for(edit self, slot: Slot) -> Text {
+  @desk.send("BREAK {slot.name} {moment_at(slot.start)} {slot.end - slot.start}")
+}
+
 fn Audit.call(edit self, slot: Slot) {
-  reply = @desk.send("BREAK {slot.name} {moment_at(slot.start)} {slot.end - slot.start}")
-  touched = @plays.filter(play => play.slot.start <= slot.end and slot.start <= play.slot.end)
-  if reply == "ERR overlap" {
-    expect touched.any(play => play.aired != 0)
+  reply = @ask_for(slot)
+  if slot.start < @now {
+    expect reply == "ERR started"
     return
   }
 
-  expect touched.all(play => play.aired is not none)
+  if @plays.any(play => play.is_in_the_way_of(slot)) {
+    expect reply == "ERR overlap"
+    return
+  }
+
   var sent = List<Play>()
   for spot in spots_in(reply) {
     order = @orders.first_where(it => it.spots().has(spot)) else panic("nobody ordered {spot}")
-    expect @may_send(order, spot, slot)
+    expect spot == @next_spot(order, slot)
+    expect reply.lines().has("{spot} {order.length} a{order.advertiser} k{order.category}")
     expect sent.all(play => play.order != order)
-    sent.push(Play { order, spot, slot })
+    sent.push(Play { order, spot, slot, cue: slot.start + sent.sum(play => play.order.length) })
   }
 
   list = sent.map(play => play.order)
   expect is_playable(list, slot)
   @check_nothing_more_fits(list, slot)
+  @check_most_urgent_is_in(list, slot)
   @plays.append(sent)
+  @calls.push(Call { slot, reply })
+}
+
+fn Audit.call_again(edit self, edit rng: random.Rng) {
+  call = copy (rng.choice(@calls.last_items(4)) else return)
+  is_reported = @plays.any(play => play.slot == call.slot and play.aired is not none)
+  expect @ask_for(call.slot) == if is_reported { "ERR reported" } else { call.reply }
 }
 
 fn Audit.settle_some(edit self, edit rng: random.Rng) {
@@ -142,6 +199,13 @@ fn Order.permits(self, second: Int) -> Bool {
 
 fn Play.is_overdue(self, now: Int) -> Bool { @aired is none and now >= @slot.end + 900 }
 
+fn Play.is_in_the_way_of(self, slot: Slot) -> Bool {
+  until = if @aired is some(seconds) { @cue + seconds } else { @slot.end }
+  @aired != 0 and @slot.start <= slot.end and slot.start <= until
+}
+
+fn Audit.has_ended(self, order: Order) -> Bool { order.last_day < @now / day }
+
 fn is_playable(list: [Order], slot: Slot) -> Bool {
   for i in 1..list.size {
     if list[i - 1].category == list[i].category and list[i - 1].advertiser != list[i].advertiser {
@@ -158,7 +222,7 @@ fn Audit.is_owed(self, spot: Str) -> Bool {
   )
 }
 
-// A break here is shorter than any gap in the hours, so it's enough to test its ends.
+// A break here is no longer than any gap in the hours, so it's enough to test its ends.
 fn Audit.may_send(self, order: Order, spot: Str, slot: Slot) -> Bool {
   for play in @plays {
     if play.order.name != order.name { continue }
@@ -167,12 +231,36 @@ fn Audit.may_send(self, order: Order, spot: Str, slot: Slot) -> Bool {
     if play.aired != 0 and gap < order.spacing { return false }
   }
 
-  @is_owed(spot) and order.permits(slot.start) and order.permits(slot.end - 1)
+  not @canceled.has(order.name)
+    and @is_owed(spot)
+    and order.permits(slot.start)
+    and order.permits(slot.end - 1)
+}
+
+fn Audit.last_play(self, spot: Str) -> read Play? { @plays.last_where(play => play.spot == spot) }
+
+// The make-good that has waited longest, or else the first spot that's never been sent.
+fn Audit.next_spot(self, order: Order, slot: Slot) -> Text? {
+  allowed = order.spots().filter(spot => @may_send(order, spot, slot))
+  allowed.min_by(spot => @last_play(spot)?.slot.start else Int.max_value())
+}
+
+fn Audit.check_most_urgent_is_in(self, list: [Order], slot: Slot) {
+  ranked = @orders.filter_map(order => {
+    spot = try @next_spot(order, slot)
+    if is_playable([order], slot) {
+      (order.last_day, @last_play(spot) is none, order.name)
+    } else {
+      none
+    }
+  })
+
+  if ranked.min() is some((_, _, name)) { expect list.any(order => order.name == name) }
 }
 
 fn Audit.check_nothing_more_fits(self, list: [Order], slot: Slot) {
   for order in @orders {
-    if list.has(order) or not order.spots().any(spot => @may_send(order, spot, slot)) { continue }
+    if list.has(order) or @next_spot(order, slot) is none { continue }
     for place in 0..=list.size {
       var longer = copy list
       longer.insert(place, order)
@@ -187,7 +275,39 @@ fn Audit.check_held(edit self) {
 }
 
 fn Audit.check_unplaced(edit self) {
-  ended = @orders.filter(order => order.last_day < @now / day).sorted_by(order => order.last_day)
+  ended = @orders
+    .filter(order => @has_ended(order) and not @canceled.has(order.name))
+    .sorted_by(order => order.last_day)
   owed = ended.flat_map(order => order.spots()).filter(spot => @is_owed(spot))
   expect spots_in(@desk.send("UNPLACED")) == owed
+}
+
+fn Audit.status(self, order: Order, spot: Str) -> Str {
+  if @last_play(spot) is some(play) and not @is_owed(spot) {
+    return if play.aired is not none {
+      "aired"
+    } else if play.is_overdue(@now) {
+      "held"
+    } else {
+      "sent"
+    }
+  }
+
+  if @canceled.has(order.name) {
+    "canceled"
+  } else if @has_ended(order) {
+    "unplaced"
+  } else {
+    "waiting"
+  }
+}
+
+fn Audit.check_tallies(edit self) {
+  for order in copy @orders {
+    counts = ["waiting", "sent", "held", "aired", "unplaced", "canceled"].map(status => {
+      "{status}={order.spots().count(spot => @status(order, spot) == status)}"
+    })
+
+    expect @desk.send("CONTRACT {order.name}") == "OK {counts.join(" ")}"
+  }
 }
