@@ -24,6 +24,15 @@ pub fn read_tokens() -> Tokens {
 
 // Checks a connection's first line.
 pub fn sign_in(socket: net.Conn, line: [u8], tokens: Tokens) -> Caller {
+  // A caller only gets a role by one of that role's tokens.
+  claim if succeeds {
+    any auth_throttle.verify_token_text(_, _, checked) returned answer {
+      answer is :valid(name)
+        and name == result.name
+        and identical(checked, if result.role is :staff { tokens.staff } else { tokens.playback })
+    }
+  }
+
   text = line.utf8() else fail Refusal.sign_in
   ["AUTH", role_name, token] = text.words().list() else fail Refusal.sign_in
   role = Role.from_name(role_name) else fail Refusal.sign_in

@@ -4,6 +4,7 @@ import server/scenarios {
   checkpoint, count_writes_containing, move_clock, power_loss, send_sigterm, set_disk_fault, start,
   wait, write_bytes,
 }
+import ./desk { moment }
 import ./refusal { Refusal }
 
 with scenarios
@@ -77,6 +78,10 @@ test "a line that's too long closes the connection" {
   })
 }
 
+test "a line may have 1,024 bytes" {
+  with_server(() => { expect send("staff", trucks.pad_end(1_024)) == "OK" })
+}
+
 test "a shutdown doesn't wait for an idle client" {
   with_server(() => {
     expect send("staff", trucks) == "OK"
@@ -89,7 +94,13 @@ test "a shutdown doesn't wait for an idle client" {
 
 test "nothing runs for a client that doesn't sign in" {
   with_server(() => {
-    greeting = each(trucks, "AUTH staff guess", "AUTH staff a-long-playback-token", "AUTH staff")
+    greeting = each(
+      trucks,
+      "AUTH staff guess",
+      "AUTH staff a-long-playback-token",
+      "AUTH playback a-long-staff-token",
+      "AUTH staff",
+    )
     reply = write_bytes("stranger", "{greeting}\n{trucks}\n", 1s)
     expect reply.bytes().starts_with("ERR sign_in")
     expect reply.is_closed()
@@ -126,6 +137,47 @@ test "staff and playback can't do each other's jobs" {
     for line in ["BREAK a 2900-01-01T00:00:00Z 60", "REPORT a trucks/1 0"] {
       expect send("staff", line).starts_with("ERR forbidden")
     }
+  })
+}
+
+test "both roles can ask every query" {
+  with_server(() => {
+    expect send("staff", trucks) == "OK"
+    for connection in ["staff", "playback"] {
+      for line in ["HELD", "UNPLACED", "CONTRACT trucks", "SPOT trucks/1"] {
+        expect send(connection, line).starts_with("OK ")
+      }
+    }
+  })
+}
+
+// The steps take a little time, so this is only good to a few seconds.
+fn set_clock(paris_time: Str) {
+  move_clock(moment("2030-01-{paris_time}+01:00") - Moment.from_ms(checkpoint().at))
+}
+
+test "the server goes by its own clock and zone, from a break to the list of unplaced spots" {
+  with_server(() => {
+    set_clock("10T22:59:50")
+    expect send("staff", "QUEUE late ford cars 30 1 2030-01-10 2030-01-10 23:00-24:00 0s") == "OK"
+    expect send("playback", "BREAK a 2030-01-10T21:59:45Z 60").starts_with("ERR started")
+    expect send("playback", "BREAK a 2030-01-10T22:00:00Z 60") == "OK 1\nlate/1 30 ford cars"
+
+    set_clock("10T23:15:50")
+    expect send("staff", "HELD") == "OK 0"
+    expect send("staff", "REVIEW a late/1 0").starts_with("ERR not_held")
+    set_clock("10T23:16:10")
+    expect send("staff", "HELD") == "OK 1\nlate/1 a 2030-01-10T23:00:00+01:00"
+    expect send("staff", "REVIEW a late/1 0") == "OK missed"
+
+    set_clock("10T23:59:50")
+    expect send("staff", "UNPLACED") == "OK 0"
+    set_clock("11T00:00:10")
+    power_loss()
+    start([])
+    sign_in("after", :staff)
+    expect send("after", "UNPLACED") == "OK 1\nlate/1 ford 2030-01-10 1"
+    expect send("after", "SPOT late/1") == "OK 1\na 2030-01-10T23:00:00+01:00 missed 0 reviewed ann"
   })
 }
 
@@ -218,11 +270,47 @@ test "whatever fails, a report that's sent until it's confirmed leads to one mak
   })
 }
 
+test "whatever fails, a contract that's sent until it's confirmed has each spot once" {
+  with_server(() => {
+    line = trucks.replace(" 30 1 ", " 30 3 ")
+    reply = simulate(() => send("staff", line))
+
+    sign_in("again", :staff)
+    if reply != "OK" { expect send("again", line) == "OK" }
+    expect send("again", "CONTRACT trucks")
+      == "OK waiting=3 sent=0 held=0 aired=0 unplaced=0 canceled=0"
+  })
+}
+
+test "when a spot is taken back as its list is called for again, it's only in the newer list" {
+  with_server(() => {
+    sign_in("backup", :playback)
+    expect send("staff", trucks) == "OK"
+    (first, second) = (break_in(1h, "a"), break_in(2h, "b"))
+    expect send("playback", first) == list_with_trucks
+    (again, make_good) = simulate(
+      only: [],
+      () => tasks.all(
+        () => send("backup", first),
+        () => {
+          expect send("playback", "REPORT a trucks/1 0") == "OK missed"
+          send("playback", second)
+        },
+      ),
+    )
+    expect again == list_with_trucks or again == Refusal.reported.reply()
+    expect make_good == list_with_trucks and send("backup", first) == Refusal.reported.reply()
+  })
+}
+
 test "playback stays connected through a long program, and a silent stranger doesn't" {
   with_server(() => {
     expect not write_bytes("stranger", "", 1s).is_closed()
     wait(90m, jumps: 10)
     expect write_bytes("stranger", "", 1s).is_closed()
     expect send("playback", "HELD") == "OK 0"
+
+    wait(31m, jumps: 10)
+    expect write_bytes("staff", "", 1s).is_closed()
   })
 }
