@@ -18,6 +18,30 @@ test "a campaign can be queued until its last day ends on the channel's clock" {
   expect desk.send(trucks) == "OK"
 }
 
+test "a contract that was confirmed can be queued again after its campaign" {
+  var desk = Desk {}
+  expect desk.send(trucks) == "OK"
+  desk.set_time("08T00:00")
+  expect desk.send(trucks) == "OK"
+}
+
+test "10,000 campaigns can be open, and one that ends or is canceled makes room" {
+  var desk = Desk {}
+  desk.queue("c1")
+
+  // Only the contracts count, and it's far quicker to copy them than to queue them.
+  contract = desk.state.contract("c1")
+  for i in 2..10_000 { desk.state.contracts.insert("c{i}", contract) }
+  desk.queue("short", last_day: 1)
+  expect desk.send(trucks) == "ERR full"
+
+  desk.set_time("02T00:00")
+  expect desk.send(trucks) == "OK"
+  expect desk.send(trucks.replace("trucks", "vans")) == "ERR full"
+  expect desk.send("CANCEL c1") == "OK"
+  desk.queue("vans")
+}
+
 test "calling for a break again gives the same list, even once it has started" {
   var desk = Desk {}
   expect desk.send(trucks) == "OK"
@@ -27,6 +51,7 @@ test "calling for a break again gives the same list, even once it has started" {
   desk.now = moment("2027-03-01T12:00:01Z")
   expect desk.send("BREAK noon 2027-03-01T07:00:00-05:00 120") == "OK 1\ntrucks/1 30 ford cars"
   expect desk.call("noon", "01T12:00", 20) == "ERR exists"
+  expect desk.call("noon", "01T13:00") == "ERR exists"
   expect desk.call("other", "01T12:00") == "ERR started"
 }
 
@@ -128,6 +153,11 @@ test "a spot with no report is replaced only after a review finds that it fell s
   expect desk.call("c", "01T15:00") == next
 }
 
+test "a review can't find that more than the spot's length aired" {
+  var desk = with_held_spot()
+  expect desk.send("REVIEW a ford/1 31") == "ERR bad_seconds"
+}
+
 test "a late report settles a held spot" {
   var desk = with_held_spot()
   expect desk.send("REPORT a ford/1 30") == "OK aired"
@@ -164,4 +194,6 @@ test "a contract can't be canceled after its campaign" {
   desk.set_time("08T00:00")
   expect desk.send("CANCEL ford") == "ERR ended"
   expect desk.send("CANCEL fiat") == "ERR missing"
+  desk.now -= 1s
+  expect desk.send("CANCEL ford") == "OK"
 }

@@ -47,6 +47,19 @@ test "the spots that are still owed are listed once their campaign ends" {
   expect desk.send("UNPLACED ford/2") == "OK 2\nford/3 ford 2027-03-01 1\nford/4 ford 2027-03-01 0"
 }
 
+test "the listings give a make-good's latest break, its advertiser and all of its attempts" {
+  var desk = Desk {}
+  expect desk.send("QUEUE trucks ford cars 30 1 2027-03-01 2027-03-02 00:00-24:00 0s") == "OK"
+  expect desk.call("a", "01T12:00") == "trucks/1"
+  expect desk.send("REPORT a trucks/1 0") == "OK missed"
+  expect desk.call("b", "01T13:00") == "trucks/1"
+
+  desk.set_time("03T00:00")
+  expect desk.send("HELD") == "OK 1\ntrucks/1 b 2027-03-01T13:00:00+00:00"
+  expect desk.send("REVIEW b trucks/1 10") == "OK clipped"
+  expect desk.send("UNPLACED") == "OK 1\ntrucks/1 ford 2027-03-02 2"
+}
+
 test "unplaced spots come in pages, in the order that their campaigns ended" {
   var desk = Desk {}
   desk.queue("coke", last_day: 2)

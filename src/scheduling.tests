@@ -15,6 +15,20 @@ test "the campaign that ends soonest goes first, and then the one that was queue
   expect desk.call("a", "01T12:00", 60) == "ford/1 visa/1"
 }
 
+test "the order of queuing outlasts a cancellation" {
+  var desk = Desk {}
+  for name in ["fiat", "opel", "visa"] { desk.queue(name) }
+  for name in ["fiat", "opel"] { expect desk.send("CANCEL {name}") == "OK" }
+  desk.queue("coke")
+  expect desk.call("a", "01T12:00") == "visa/1 coke/1"
+}
+
+test "a break has at most 100 spots" {
+  var desk = Desk {}
+  for i in 1..=101 { desk.queue("c{i}") }
+  expect desk.call("a", "01T12:00", 3_600).ends_with(" c100/1")
+}
+
 test "hours are on the channel's clock, in winter and in summer" {
   var desk = Desk { state: State { zone_name: "America/New_York" } }
   desk.queue("ford", count: 9, last_day: 31, hours: "18:00-19:00")
@@ -32,6 +46,20 @@ test "spacing is kept when breaks are called for out of order" {
   expect desk.call("c", "01T11:00", 30) == ""
   expect desk.call("d", "01T14:00") == "ford/2"
   expect desk.call("e", "01T10:58") == "ford/3"
+}
+
+test "a spacing is kept to the second" {
+  var desk = Desk {}
+  desk.queue("ford", count: 2, spacing: "1h1m30s")
+  expect desk.call("a", "01T12:00", 60) == "ford/1"
+  expect desk.send("BREAK b 2027-03-01T13:02:29Z 30") == "OK 0"
+  expect desk.send("BREAK c 2027-03-01T13:02:30Z 30") == "OK 1\nford/2 30 ford ford"
+}
+
+test "the latest time that can be written gets an answer in any zone" {
+  var desk = Desk { state: State { zone_name: each("Pacific/Kiritimati", "Pacific/Pago_Pago") } }
+  expect desk.send("QUEUE ford ford cars 30 1 2027-03-01 9999-12-30 00:00-24:00 0s") == "OK"
+  expect desk.send("BREAK a 9999-12-31T23:59:59Z 3600") == "OK 0"
 }
 
 test "a spacing of centuries is kept" {
