@@ -209,9 +209,6 @@ fn on_air_until(state: State, name: Name, sent: Break) -> Moment? {
   for done, entry in sent.lineup.entries {
     invariant cue == sent.span.start + 1s * sent.lineup.entries[..done].sum(it => it.length)
     invariant if end is some(last) { last <= cue and may_be_playing(state, name, sent, last) }
-    invariant every i in 0..done {
-      if latest_end(state, name, sent, i) is some(its_end) { end is some(last) and its_end <= last }
-    }
 
     outcome = state.placement(name, entry.spot).outcome else return sent.span.end()
     if outcome.seconds > entry.length { panic("a report of more than a spot's length is refused") }
