@@ -9,7 +9,11 @@ pub data Span { start: Moment, length: Length }
 pub data LocalMinute { day: time.Date, minute: Minute }
 
 // The first moment after the span.
-pub fn Span.end(self) -> Moment { @start + Duration.from_seconds(@length) }
+pub fn Span.end(self) -> Moment {
+  claim result == @start + 1s * @length
+
+  @start + Duration.from_seconds(@length)
+}
 
 // Every minute that the channel's clock shows during the span. Its two ends wouldn't do, since
 // the clocks may change between them.

@@ -53,7 +53,16 @@ pub fn fill(break_length: Length, candidates: [Entry]) -> Lineup {
 pub spec fn Lineup.has_no_place_for(self, entry: Entry) -> Bool {
   @entries.size == max_entries
     or @entries.sum(each => each.length) + entry.length > @break_length
-    or every place in 0..=@entries.size { is_beside_rival(@entries, place, entry) }
+    or every place in 0..=@entries.size {
+      is_rival(@entries.get(place - 1), entry) or is_rival(@entries.get(place), entry)
+    }
+}
+
+// It doesn't call `compete`, so that a slip there can't also excuse leaving a spot out.
+spec fn is_rival(neighbor: Entry?, entry: Entry) -> Bool {
+  neighbor is some(other)
+    and other.category == entry.category
+    and other.advertiser != entry.advertiser
 }
 
 // Prefers the end, since a break that's cut short loses its last spots, and the earlier entries
