@@ -20,7 +20,7 @@ SPEC.md is a short brief. These are the guesses that its owner is likeliest to w
 
 ## Other rules
 - The campaign that ends soonest goes first, then a make-good before a first attempt, then the contract that was queued first. A break is filled in that order, and not to leave the fewest seconds unused.
-- A break has at most one spot of each contract, and a contract's make-goods go before its unsent spots.
+- A break has at most one spot of each contract, and a contract's make-goods go before its unsent spots. The one that was missed earliest goes first.
 - Spots go out as early as they can. Only the spacing spreads them over a campaign.
 - The whole break has to be within a contract's dates and hours. A campaign ends at midnight, even in a window that runs past it.
 - Spacing runs from the end of one break to the start of the next. Clipped, held and not yet reported spots count, and wholly missed ones don't.

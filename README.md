@@ -6,7 +6,7 @@ A TCP server for one channel's traffic department. Staff queue contracts for com
     export STAFF_TOKENS=ann:change-this-staff-token PLAYBACK_TOKENS=deck:change-this-playback-token
     tmp/main --listen 127.0.0.1:7400 --zone America/New_York --data data
 
-Each variable holds `name:token` pairs, separated by commas. Use random tokens, and a private network, since nothing is encrypted. Contracts' dates and hours are in the `--zone`, which can't change once there's a contract. All history is kept, in memory as well as in the data folder.
+Each variable holds `name:token` pairs, separated by commas. Use a private network, since nothing is encrypted, and random tokens, since guesses from there aren't slowed down. Contracts' dates and hours are in the `--zone`, which can't change once there's a contract. All history is kept, in memory as well as in the data folder.
 
 Staff queue three contracts:
 
@@ -65,14 +65,26 @@ A change is on disk before its `OK`. After `ERR unconfirmed` or no reply, send t
 Names have up to 64 of `a-z`, `0-9`, `.`, `-` and `_`. A spot or a break lasts up to 3,600 seconds, a break has up to 100 spots and a contract up to 10,000, and up to 10,000 campaigns can be running or to come.
 
 ## What's proved
-- A break's list never runs over its length, and never has competing advertisers side by side.
-- Each spot that's chosen for a break, make-good or not, has its contract's length, advertiser and category. Each local minute of the break is within the contract's dates and hours, and the break keeps its spacing from the other airings that were found. Reading the contract, converting to local time and finding those airings are only tested.
-- A spot that's offered to a break is left out only if there's nowhere to add it to the finished list. Which spots are offered is only tested.
-- A recorded outcome never changes, and a review changes nothing unless the spot is held.
+The proofs take the store, time zone and token libraries at their word, and say nothing of a request that panics, which saves nothing.
+
+Of everything that's saved, by today's commands or by one that's added later:
+- A break's list never runs over its length, never has competing advertisers side by side, and never changes.
+- Each spot in a new list has its contract's length, advertiser and category, and that contract isn't canceled and has no other spot in the list. Each local minute of the break is within the contract's dates and hours, and the break keeps its spacing from every saved attempt that may have aired or may yet. Reading the terms and times from a request is only tested.
+- A spot is only sent if it's new, or was already known to have fallen short in an earlier break. So one that's unreported, or that aired in full, is never sent again.
+- Each spot in a new list is recorded as sent to that break, and no spot is recorded as sent without one.
+- A new contract has all of its spots. No spot, attempt or outcome is ever removed or changed, and nor are a contract's terms or its time zone. A cancellation is final, and can't come after the campaign.
+
+Of today's commands:
+- No saved spot that could go in a new break is passed over, unless the list has another spot of its contract, or there's nowhere to add it to the finished list. An unsent spot never goes instead of its contract's make-good. Which spots win when a break is full is only tested.
+- A new break is refused only if it has started or runs into a saved break whose spots may still be on the air, and then it always is.
+- Playback's reply is made from the saved list, and a list is only given again while none of its spots has an outcome. The reply's text is only tested.
+- A report or review that's confirmed is on record, and changes no other spot. A review changes nothing unless the spot is held. When a spot becomes held is only tested.
+- A caller gets a role only if a token is accepted for that role. Only staff can review, and only playback can report. A command is confirmed only after the store says that it's saved.
 
 ## What's checked as it runs
-- Each time a spot is sent, it's checked to be new, or known to have fallen short in an earlier break. Given that check, it's proved that no spot's history has a replacement for an unreported or a full airing.
-- Nothing is saved that would change a contract's terms, its time zone or a list that's been sent, or remove a spot.
+The proved rules on histories, sending, contracts and fixed lists are also checked at each save (`State.rules`), and a change that breaks one saves nothing. The check of hours and spacing isn't repeated there.
+
+A few facts that span tables are assumed by the proofs and checked where they're used, such as that each spot in an old list has an attempt in that break, and aired for no more than its length.
 
 ## What's only tested
-Everything else, including the order of urgency, when a spot becomes held, the listings, sign-in, clients that act at once, and that confirmed changes survive crashes and disk faults. src/audit.tests checks the scheduling rules over random days of traffic, and test/run.py runs the built server with the largest contract and the hardest break.
+Everything else, including the parser, the order of urgency, the listings and tallies, which clock and zone the server goes by, the limits, clients that act at once, and that confirmed changes survive crashes and disk faults. So it's proved that an owed spot stays saved, and only tested that `UNPLACED` lists it. src/audit.tests checks the scheduling rules over random days of traffic, and test/run.py runs the built server with the largest contract and the hardest break.

@@ -82,7 +82,7 @@ pub State is store.Tables
 pub const database = saved_state.Database<State>.new()
 
 pub State is saved_state.Stored {
-  // Each rule is checked at every save, and proved for every command, including any added later.
+  // Each rule is proved for every command, including any added later, and checked at every save.
   fn rules(before: State, after: State, edit tx: saved_state.Tx) {
     terms_are_fixed = after.contracts.all_changes(
       before.contracts,
@@ -146,7 +146,7 @@ pub State is saved_state.Stored {
     kept_zone = tx.keeps_rule("the time zone never changes under a contract", zone_is_fixed)
     proved require kept_zone
 
-    // This one is only proved, since it ranges over every spot of each contract.
+    // This one alone isn't checked at a save, since it ranges over every spot of each contract.
     if not tx.skips_proof {
       proved require every name: Name {
         if before.breaks.row(name) is none and after.breaks.row(name) is some(sent) {
