@@ -114,12 +114,25 @@ test "a make-good is spaced from a spot that's been sent and hasn't aired yet" {
   expect desk.call("d", "01T14:32") == "ford/1"
 }
 
-test "a spot that's taken back ahead of time doesn't go in an earlier break" {
+test "a spot that's taken back ahead of time goes in the break that replaces its own" {
   var desk = Desk {}
-  desk.queue("ford", count: 2)
+  desk.queue("ford", count: each(1, 2))
   expect desk.call("a", "01T12:00") == "ford/1"
   expect desk.send("REPORT a ford/1 0") == "OK missed"
-  expect desk.call("b", "01T11:00") == "ford/2"
+  expect desk.call("b", each("01T12:00", "01T11:55"), 60) == "ford/1"
+}
+
+test "a break with a mistaken date doesn't keep its spots from the rest of their campaign" {
+  var desk = Desk {}
+  desk.queue("ford", last_day: 30)
+  expect desk.call("typo", "30T23:00") == "ford/1"
+  expect desk.send("REPORT typo ford/1 0") == "OK missed"
+  expect desk.call("meant", "03T23:00") == "ford/1"
+}
+
+test "a spot that was missed on the air only goes in a later break" {
+  var desk = after_noon_break(each(0, 20))
+  expect desk.call("a", each("01T10:00", "01T12:00")) == "ERR started"
 }
 
 test "a make-good goes before its contract's unsent spots, and can be made good itself" {
