@@ -116,6 +116,7 @@ fn Audit.pick_slot(self, edit rng: random.Rng, name: Str) -> Slot {
   var edges: List<Int> = [@now, (@now / hour + 1) * hour - length, (@now / day + 1) * day - length]
   for play in @plays.last_items(3) {
     edges += [
+      play.slot.start,
       play.cue + (play.aired else 0),
       play.slot.end,
       play.slot.end + play.order.spacing,
@@ -226,7 +227,6 @@ fn Audit.is_owed(self, spot: Str) -> Bool {
 fn Audit.may_send(self, order: Order, spot: Str, slot: Slot) -> Bool {
   for play in @plays {
     if play.order.name != order.name { continue }
-    if play.spot == spot and play.slot.start >= slot.start { return false }
     gap = max(slot.start - play.slot.end, play.slot.start - slot.end)
     if play.aired != 0 and gap < order.spacing { return false }
   }

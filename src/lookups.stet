@@ -80,6 +80,13 @@ pub spec fn fell_short_before(state: State, id: SpotId, start: Moment) -> Bool {
   latest.outcome is some(outcome) and outcome.seconds < spot.length and latest.span.start < start
 }
 
+// The spot is known to have aired for less than its length in the last break that it was sent to.
+pub spec fn fell_short(state: State, id: SpotId) -> Bool {
+  spot = state.spots.row(id) else return false
+  latest = spot.placements.last() else return false
+  latest.outcome is some(outcome) and outcome.seconds < spot.length
+}
+
 pub fn first_unsent(state: State, contract: Name) -> SpotId? {
   claim if result is some(id) { id.contract == contract and is_unsent(state, id) }
   claim every id: SpotId {

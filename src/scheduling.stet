@@ -3,7 +3,7 @@ import time
 import ./airtime { LocalMinute, Span }
 import ./contracts { Terms }
 import ./lineups { Entry, Lineup }
-import ./lookups { fell_short_before, is_open, is_unsent }
+import ./lookups { fell_short, is_open, is_unsent }
 import ./names { Name, SpotId, SpotNumber }
 import ./state { Break, State }
 
@@ -68,7 +68,7 @@ spec fn may_go(state: State, span: Span, entry: Entry) -> Bool {
   name = entry.spot.contract
   terms = state.contracts.row(name)?.terms else return false
   is_open(state, name, state.date_at(span.start))
-    and is_free(state, entry.spot, span)
+    and is_free(state, entry.spot)
     and entry.advertiser == terms.advertiser
     and entry.category == terms.category
     and entry.length == terms.length
@@ -76,9 +76,8 @@ spec fn may_go(state: State, span: Span, entry: Entry) -> Bool {
     and is_spaced(state, name, terms.spacing, span)
 }
 
-spec fn is_free(state: State, id: SpotId, span: Span) -> Bool {
-  is_unsent(state, id) or fell_short_before(state, id, span.start)
-}
+// The spot is owed, and no list is waiting to play it.
+spec fn is_free(state: State, id: SpotId) -> Bool { is_unsent(state, id) or fell_short(state, id) }
 
 // A break has one spot of a contract, and an unsent one never takes the turn of a make-good.
 spec fn takes_turn_of(state: State, chosen: SpotId, owed: SpotId) -> Bool {
@@ -138,9 +137,9 @@ fn candidate(state: State, name: Name, span: Span, minutes: [LocalMinute]) -> Ca
 
 // The spot that was missed earliest, or else the first that's never been sent.
 fn next_spot(state: State, contract: Name, span: Span) -> SpotNumber? {
-  claim if result is some(number) { is_free(state, SpotId { contract, number }, span) }
+  claim if result is some(number) { is_free(state, SpotId { contract, number }) }
   claim every owed: SpotId {
-    if owed.contract == contract and is_free(state, owed, span) {
+    if owed.contract == contract and is_free(state, owed) {
       result is some(number) and takes_turn_of(state, SpotId { contract, number }, owed)
     }
   }
