@@ -70,7 +70,8 @@ The proofs take the store, time zone and token libraries at their word, and say 
 Of everything that's saved, by today's commands or by one that's added later:
 - A break's list never runs over its length, never has competing advertisers side by side, and never changes.
 - Each spot in a new list has its contract's length, advertiser and category, and that contract isn't canceled and has no other spot in the list. Each local minute of the break is within the contract's dates and hours, and the break keeps its spacing from every saved attempt that may have aired or may yet. Reading the terms and times from a request is only tested.
-- A spot is only sent if it's new, or was already known to have fallen short in an earlier break. So one that's unreported, or that aired in full, is never sent again.
+- A spot is only sent if it's new, or was already known to have fallen short. So one that's unreported, or on record as aired in full, never goes to another break.
+- A list is only made before its break starts. So a make-good's break is later than any that had started when it was chosen.
 - Each spot in a new list is recorded as sent to that break, and no spot is recorded as sent without one.
 - A new contract has all of its spots. No spot or attempt is ever removed, and a recorded outcome, a contract's terms and its time zone never change. A cancellation is final, and can't come after the campaign.
 
@@ -82,7 +83,7 @@ Of today's commands:
 - A caller gets a role only if a token is accepted for that role. Only staff can review, and only playback can report. A command is confirmed only after the store says that it's saved.
 
 ## What's checked as it runs
-The proved rules on histories, sending, contracts and fixed lists are also checked at each save (`State.rules`), and a change that breaks one saves nothing. The check of hours and spacing isn't repeated there.
+The proved rules on histories, sending, contracts, and when lists are made and that they're fixed are also checked at each save (`State.rules`), and a change that breaks one saves nothing. The check of hours and spacing isn't repeated there.
 
 A few facts that span tables are assumed by the proofs and checked where they're used, such as that each spot in an old list has an attempt in that break, and aired for no more than its length.
 

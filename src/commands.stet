@@ -179,7 +179,7 @@ spec fn are_sent(
     if entries.any(it => it.spot == id) {
       before.row(id) is some(was)
         and after.row(id) is some(spot)
-        and was.can_go_in(span)
+        and was.needs_a_break()
         and spot.length == was.length
         and spot.placements == was.placements + [Placement { break_name: name, span }]
     } else {

@@ -54,30 +54,16 @@ proof fn keys_are_in_date_order(last_day: time.Date, name: Name, day: time.Date)
 }
 
 // Of the contract's spots that need a make-good, the one that was missed earliest.
-pub fn first_missed(state: State, contract: Name, before: Moment) -> SpotId? {
-  claim if result is some(id) {
-    id.contract == contract and fell_short_before(state, id, before)
-  }
-
+pub fn first_missed(state: State, contract: Name) -> SpotId? {
+  claim if result is some(id) { id.contract == contract and fell_short(state, id) }
   claim every id: SpotId {
-    if id.contract == contract and fell_short_before(state, id, before) { result is not none }
+    if id.contract == contract and fell_short(state, id) { result is not none }
   }
 
   own: store.Prefix<(Name, Moment)> = contract
-  high: store.Prefix<(Name, Moment)> = (contract, before)
-  prove every at: Moment {
-    own.covers((contract, at)) and (at >= before or high.follows((contract, at)))
-  }
+  prove every at: Moment { own.covers((contract, at)) }
 
-  state.spots.all_by(it => it.missed_at).under(own).before(high).limit(1).keys().first()
-}
-
-// The spot's latest break started before then, and it's known to have aired for less than its
-// length.
-pub spec fn fell_short_before(state: State, id: SpotId, start: Moment) -> Bool {
-  spot = state.spots.row(id) else return false
-  latest = spot.placements.last() else return false
-  latest.outcome is some(outcome) and outcome.seconds < spot.length and latest.span.start < start
+  state.spots.all_by(it => it.missed_at).under(own).limit(1).keys().first()
 }
 
 // The spot is known to have aired for less than its length in the last break that it was sent to.

@@ -117,7 +117,7 @@ fn candidate(state: State, name: Name, span: Span, minutes: [LocalMinute]) -> Ca
   contract = state.contract(name)
   terms = contract.terms
   if not terms.permit(minutes) { return none }
-  spot = SpotId { contract: name, number: try next_spot(state, name, span) }
+  spot = SpotId { contract: name, number: try next_spot(state, name) }
   if not keeps_spacing(state, name, terms, span) { return none }
 
   Candidate {
@@ -136,7 +136,7 @@ fn candidate(state: State, name: Name, span: Span, minutes: [LocalMinute]) -> Ca
 }
 
 // The spot that was missed earliest, or else the first that's never been sent.
-fn next_spot(state: State, contract: Name, span: Span) -> SpotNumber? {
+fn next_spot(state: State, contract: Name) -> SpotNumber? {
   claim if result is some(number) { is_free(state, SpotId { contract, number }) }
   claim every owed: SpotId {
     if owed.contract == contract and is_free(state, owed) {
@@ -144,8 +144,7 @@ fn next_spot(state: State, contract: Name, span: Span) -> SpotNumber? {
     }
   }
 
-  missed = lookups.first_missed(state, contract, before: span.start)
-  (missed else lookups.first_unsent(state, contract))?.number
+  (lookups.first_missed(state, contract) else lookups.first_unsent(state, contract))?.number
 }
 
 fn keeps_spacing(state: State, contract: Name, terms: Terms, span: Span) -> Bool {

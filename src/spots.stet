@@ -18,11 +18,9 @@ pub data Placement { break_name: Name, span: Span, outcome: Outcome? = none }
 
 // The first placement is the original, and the rest are make-goods.
 pub type Spot { pub readonly length: Length, pub readonly placements: List<Placement> = [] }
-  // A spot is only replaced once it's known to have fallen short, and only in a later break.
+  // A spot is only replaced once it's known to have fallen short.
   claim every i in 1..@placements.size {
-    @placements[i - 1].outcome is some(outcome)
-      and outcome.seconds < @length
-      and @placements[i - 1].span.start < @placements[i].span.start
+    @placements[i - 1].outcome is some(outcome) and outcome.seconds < @length
   }
 
 pub Spot is store.Row
@@ -44,20 +42,14 @@ pub fn Spot.stage(self) -> Stage {
   if @verdict(outcome) is :aired { :aired } else { :fell_short(latest.span) }
 }
 
-pub fn Spot.can_go_in(self, span: Span) -> Bool {
-  // A missed or clipped spot can go in any later break.
-  claim if @placements.last() is some(latest) and latest.outcome is some(outcome) {
-    result == (outcome.seconds < @length and span.start > latest.span.start)
+pub fn Spot.needs_a_break(self) -> Bool {
+  // A spot that's been sent is owed again just when it's known to have been missed or clipped.
+  claim if @placements.last() is some(latest) {
+    result == (latest.outcome is some(outcome) and outcome.seconds < @length)
   }
 
-  match @stage() {
-    :unsent => true
-    :fell_short(missed) => span.start > missed.start
-    :unreported(_) | :aired => false
-  }
+  @stage() is :unsent | :fell_short(_)
 }
-
-pub fn Spot.needs_a_break(self) -> Bool { @stage() is :unsent | :fell_short(_) }
 
 pub fn Spot.is_held(self, now: Moment) -> Bool {
   @stage() is :unreported(span) and now >= span.end() + time_to_report
@@ -78,7 +70,7 @@ pub fn Spot.continues(self, earlier: Spot) -> Bool {
 }
 
 pub fn Spot.send(edit self, break_name: Name, span: Span) {
-  require @can_go_in(span)
+  require @needs_a_break()
 
   // The earlier attempts stay on record.
   claim @placements == old @placements + [Placement { break_name, span }]

@@ -10,18 +10,17 @@ fn sent_at_noon() -> Spot {
 
 fn report(seconds: AiredSeconds) -> Outcome { Outcome { seconds, witness: :playback } }
 
-test "a missed or clipped spot can go in a later break, and no other" {
+test "a missed or clipped spot needs another break" {
   var spot = sent_at_noon()
   spot.settle("noon", report(each(0, 1, 29)), noon + 1m)
-  expect spot.can_go_in(minute_from(noon + 1h))
-  expect not spot.can_go_in(minute_from(each(noon, noon - 1h)))
+  expect spot.needs_a_break()
 }
 
 test "a spot that aired in full is done" {
   var spot = sent_at_noon()
   spot.settle("noon", report(30), noon + 1m)
   expect spot.stage() == :aired
-  expect not spot.can_go_in(minute_from(noon + 1h))
+  expect not spot.needs_a_break()
   expect not spot.is_held(noon + 24h)
 }
 
@@ -30,10 +29,10 @@ test "a spot with no report is held 15 minutes after its break, until it's revie
   missed = Outcome { seconds: 0, witness: :reviewer("ann") }
   expect spot.settle("noon", missed, noon + 16m - 1s) fails :not_held
   expect spot.is_held(noon + 16m)
-  expect not spot.can_go_in(minute_from(noon + 24h))
+  expect not spot.needs_a_break()
 
   spot.settle("noon", missed, noon + 16m)
-  expect spot.can_go_in(minute_from(noon + 24h))
+  expect spot.needs_a_break()
 }
 
 test "a report that can't be true is refused" {

@@ -114,6 +114,14 @@ pub State is saved_state.Stored {
     kept_lists = tx.keeps_rule("a list that's been sent never changes", lists_are_fixed)
     proved require kept_lists
 
+    // So a spot that's missed on the air can only be made good in a later break.
+    lists_are_ahead = after.breaks.all_changes(
+      before.breaks,
+      (_, _, later) => later is not some(sent) or sent.span.start >= tx.now,
+    )
+    kept_ahead = tx.keeps_rule("a list is only made before its break starts", lists_are_ahead)
+    proved require kept_ahead
+
     histories_are_kept = after.spots.all_changes(
       before.spots,
       (_, earlier, later) => earlier is not some(was)
@@ -168,7 +176,7 @@ fn is_sent_in_new_list(before: State, after: State, id: SpotId, was: Spot, spot:
   latest = spot.placements.last() else return false
   sent = after.breaks.get(latest.break_name) else return false
   spot.placements.size == was.placements.size + 1
-    and was.can_go_in(latest.span)
+    and was.needs_a_break()
     and not before.breaks.has(latest.break_name)
     and sent.lineup.entries.any(it => it.spot == id)
 }

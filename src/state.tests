@@ -109,6 +109,15 @@ test "a spot's new attempt and the list that has it are only saved together" {
   }) == list_rule
 }
 
+test "a make-good can't be saved in a break that has started" {
+  var desk = desk_after_break(0)
+  desk.now = later_span.start + 1s
+  expect desk.broken_rule(state => {
+    send_ford(edit state)
+    save_list(edit state, [ford])
+  }) == "a list is only made before its break starts"
+}
+
 test "one change can't write off a held spot and replace it" {
   desk = desk_after_break()
   expect desk.broken_rule(state => {
