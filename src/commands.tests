@@ -71,6 +71,18 @@ test "a break can't lie inside the longest one, or touch its end" {
   expect desk.send("BREAK b 2027-03-01T13:00:01Z 60") == "OK 1\nfiat/1 30 fiat cars"
 }
 
+test "a fraction of a second doesn't separate two breaks" {
+  var desk = Desk {}
+  for name in ["ford", "fiat"] { desk.queue(name, category: "cars") }
+  expect desk.call("a", "01T12:00", 3_600) == "ford/1"
+  for start in ["11:59:29.001", "11:59:29.999", "13:00:00.001", "13:00:00.999"] {
+    expect desk.send("BREAK b 2027-03-01T{start}Z 30") == "ERR overlap"
+  }
+
+  expect desk.send("BREAK b 2027-03-01T{each("11:59:28.999", "13:00:01.001")}Z 30")
+    == "OK 1\nfiat/1 30 fiat cars"
+}
+
 test "a report says what became of the spot, and may be repeated" {
   var desk = Desk {}
   desk.queue("ford")
