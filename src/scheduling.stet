@@ -160,14 +160,21 @@ fn keeps_spacing(state: State, contract: Name, terms: Terms, span: Span) -> Bool
 
 // Two lists that overlap or touch would play as one, with nothing to keep rivals apart.
 pub fn runs_into_another_break(state: State, span: Span) -> Bool {
-  claim result == any name: Name {
-    state.breaks.row(name) is some(other)
-      and other.span.start <= span.end()
-      and may_be_playing(state, name, other, span.start)
-  }
+  claim result == not stands_apart(state, span)
 
   nearby = lookups.breaks_starting(state, first: span.start - longest_break, last: span.end())
   nearby.any(((name, other)) => on_air_until(state, name, other) is some(end) and end >= span.start)
+}
+
+// Viewers get a second or more of something else between this break and any other's spots.
+pub spec fn stands_apart(state: State, span: Span) -> Bool {
+  every name: Name {
+    if state.breaks.row(name) is some(other) and other.span.start - span.end() < 1s {
+      every i in 0..other.lineup.entries.size {
+        if latest_end(state, name, other, i) is some(end) { span.start - end >= 1s }
+      }
+    }
+  }
 }
 
 // One of the break's spots was, or may have been, still on the air or to come at this time.

@@ -159,6 +159,7 @@ pub State is saved_state.Stored {
       proved require every name: Name {
         if before.breaks.row(name) is none and after.breaks.row(name) is some(sent) {
           scheduling.honors_contracts(before, sent.span, sent.lineup.entries)
+            and scheduling.stands_apart(before, sent.span)
         }
       }
     }
