@@ -24,7 +24,7 @@ SPEC.md is a short brief. These are the guesses that its owner is likeliest to w
 - Spots go out as early as they can. Only the spacing spreads them over a campaign.
 - The whole break has to be within a contract's dates and hours. A campaign ends at midnight, even in a window that runs past it.
 - Spacing runs from the end of one break to the start of the next. Clipped, held and not yet reported spots count, and wholly missed ones don't.
-- A break is refused if it overlaps or touches another that has spots. Once all of those have outcomes, the time after the last that aired is free again.
+- A break is refused if it overlaps another that has spots, or is less than a second from it. Once all of those have outcomes, the time after the last that aired is free again.
 - Before a break starts, playback can only report 0 seconds, which takes the spot back. It can then go in any break that hasn't started, even one before the break that it was taken from.
 - A report of more than the spot's length is refused. A late report settles a held spot without a review.
 - Calling for a break again gives the same list, until one of its spots has an outcome. Then it's refused.

@@ -9,6 +9,9 @@ import ./state { Break, State }
 
 const longest_break = Duration.from_seconds(names.max_length)
 
+// Lengths are in whole seconds, so breaks that seem any closer than this may really be touching.
+const least_gap = 1s
+
 data Candidate { entry: Entry, urgency: Urgency }
 
 // The lowest goes first. A make-good doesn't push out a spot whose campaign ends sooner.
@@ -162,8 +165,12 @@ fn keeps_spacing(state: State, contract: Name, terms: Terms, span: Span) -> Bool
 pub fn runs_into_another_break(state: State, span: Span) -> Bool {
   claim result == not stands_apart(state, span)
 
-  nearby = lookups.breaks_starting(state, first: span.start - longest_break, last: span.end())
-  nearby.any(((name, other)) => on_air_until(state, name, other) is some(end) and end >= span.start)
+  first = span.start - least_gap - longest_break
+  last = span.end() + least_gap
+  lookups.breaks_starting(state, first, last).any(((name, other)) => {
+    end = on_air_until(state, name, other) else return false
+    span.start - end < least_gap and other.span.start - span.end() < least_gap
+  })
 }
 
 // Viewers get a second or more of something else between this break and any other's spots.
