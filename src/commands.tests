@@ -116,6 +116,35 @@ test "a list isn't given out again while only some of its spots have outcomes" {
   expect desk.call("a", "01T12:00") == "ERR reported"
 }
 
+// The break at noon has two rivals, with these spots between them.
+fn with_rivals_around(separators: [Str]) -> Desk {
+  var desk = Desk {}
+  desk.queue("ford", category: "cars")
+  for name in separators { desk.queue(name) }
+  desk.queue("fiat", category: "cars")
+  expect desk.call("a", "01T12:00") == "ford/1 {separators.join("/1 ")}/1 fiat/1"
+  desk
+}
+
+test "the last spot between two rivals can't be taken back until one of them is" {
+  var desk = with_rivals_around(["coke", "visa"])
+  (first, last) = each(("coke/1", "visa/1"), ("visa/1", "coke/1"))
+  for _ in 0..2 {
+    expect desk.send("REPORT a {first} 0") == "OK missed"
+    expect desk.send("REPORT a {last} 0") == "ERR between_rivals"
+  }
+
+  expect desk.call("b", "01T13:00") == first
+  expect desk.send("REPORT a {each("ford/1", "fiat/1")} 0") == "OK missed"
+  expect desk.send("REPORT a {last} 0") == "OK missed"
+}
+
+test "once its break starts, the spot between two rivals can be reported as missed" {
+  var desk = with_rivals_around(["coke"])
+  desk.set_time("01T12:00")
+  expect desk.send("REPORT a coke/1 0") == "OK missed"
+}
+
 test "a break that was cut short frees the rest of its time" {
   var desk = Desk {}
   for name in ["ford", "coke", "visa"] { desk.queue(name) }

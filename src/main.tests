@@ -303,6 +303,22 @@ test "when a spot is taken back as its list is called for again, it's only in th
   })
 }
 
+test "when both spots between two rivals are taken back at once, one stays" {
+  with_server(() => {
+    sign_in("backup", :playback)
+    for product in ["trucks ford cars", "cola coke soda", "gold visa cards", "vans fiat cars"] {
+      expect send("staff", trucks.replace("trucks ford cars", product)) == "OK"
+    }
+
+    expect send("playback", "BREAK a 2900-01-01T12:00:00Z 120").starts_with("OK 4")
+    reports = [("playback", "REPORT a cola/1 0"), ("backup", "REPORT a gold/1 0")]
+    replies =
+      simulate(only: [], () => tasks.map(reports, ((connection, line)) => send(connection, line)))
+    expect replies.has("OK missed")
+    expect replies.any(reply => reply.starts_with("ERR between_rivals"))
+  })
+}
+
 test "playback stays connected through a long program, and a silent stranger doesn't" {
   with_server(() => {
     expect not write_bytes("stranger", "", 1s).is_closed()
