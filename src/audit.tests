@@ -173,7 +173,7 @@ fn Audit.call_again(edit self, edit rng: random.Rng) {
 }
 
 fn Audit.settle_some(edit self, edit rng: random.Rng) {
-  for edit play in @plays {
+  for i, play in copy @plays {
     if play.aired is not none or rng.below(3) == 0 { continue }
     seconds = pick(edit rng, [0, play.order.length - 1, play.order.length])
     verb = if rng.below(3) == 0 { "REVIEW" } else { "REPORT" }
@@ -182,9 +182,11 @@ fn Audit.settle_some(edit self, edit rng: random.Rng) {
       expect reply == "ERR not_held"
     } else if seconds > 0 and @now < play.slot.start {
       expect reply == "ERR early"
+    } else if @now < play.slot.start and @is_between_rivals(play) {
+      expect reply == "ERR between_rivals"
     } else {
       expect reply.starts_with("OK")
-      play.aired = seconds
+      @plays[i].aired = seconds
     }
   }
 }
@@ -215,6 +217,11 @@ fn is_playable(list: [Order], slot: Slot) -> Bool {
   }
 
   slot.start + list.sum(order => order.length) <= slot.end
+}
+
+fn Audit.is_between_rivals(self, play: Play) -> Bool {
+  rest = @plays.filter(it => it.slot == play.slot and it.spot != play.spot and it.aired is none)
+  not is_playable(rest.map(it => it.order), play.slot)
 }
 
 fn Audit.is_owed(self, spot: Str) -> Bool {

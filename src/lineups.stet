@@ -50,6 +50,12 @@ pub fn fill(break_length: Length, candidates: [Entry]) -> Lineup {
   lineup
 }
 
+pub fn has_rivals_side_by_side(entries: [Entry]) -> Bool {
+  claim result == any i in 1..entries.size { is_rival(entries[i - 1], entries[i]) }
+
+  any i in 1..entries.size { compete(entries[i - 1], entries[i]) }
+}
+
 pub spec fn Lineup.has_no_place_for(self, entry: Entry) -> Bool {
   @entries.size == max_entries
     or @entries.sum(each => each.length) + entry.length > @break_length

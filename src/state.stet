@@ -6,7 +6,7 @@ import server/saved_state
 import server/store
 import ./airtime { Span }
 import ./contracts { Terms }
-import ./lineups { Lineup }
+import ./lineups { Entry, Lineup }
 import ./names { Name, SpotId }
 import ./scheduling
 import ./spots { Placement, Spot }
@@ -150,6 +150,16 @@ pub State is saved_state.Stored {
     kept_records = tx.keeps_rule("each spot in a new list is recorded as sent", lists_are_recorded)
     proved require kept_records
 
+    rivals_stay_apart = after.spots.all_changes(before.spots, (_, earlier, later) => {
+      latest = earlier?.placements.last() else return true
+      latest.outcome is not none
+        or later == earlier
+        or not brings_rivals_together(before, after, latest.break_name, tx.now)
+    })
+
+    kept_apart = tx.keeps_rule("no spot is taken back from between rivals", rivals_stay_apart)
+    proved require kept_apart
+
     zone_is_fixed = after.zone_name == before.zone_name or before.contracts.size() == 0
     kept_zone = tx.keeps_rule("the time zone never changes under a contract", zone_is_fixed)
     proved require kept_zone
@@ -180,6 +190,19 @@ fn is_sent_in_new_list(before: State, after: State, id: SpotId, was: Spot, spot:
     and was.needs_a_break()
     and not before.breaks.has(latest.break_name)
     and sent.lineup.entries.any(it => it.spot == id)
+}
+
+// Whether a change leaves rivals side by side in a break that's still to come. Once it has
+// started, a report only says what happened.
+pub fn brings_rivals_together(before: State, after: State, break_name: Name, now: Moment) -> Bool {
+  sent = before.breaks.get(break_name) else return false
+  now < sent.span.start
+    and lineups.has_rivals_side_by_side(after.left_to_play(break_name, sent.lineup))
+    and not lineups.has_rivals_side_by_side(before.left_to_play(break_name, sent.lineup))
+}
+
+fn State.left_to_play(self, break_name: Name, lineup: Lineup) -> List<Entry> {
+  lineup.entries.filter(it => @placement(break_name, it.spot).outcome is none)
 }
 
 pub fn State.zone(self) -> Zone {

@@ -127,6 +127,19 @@ test "one change can't write off a held spot and replace it" {
   }) == send_rule
 }
 
+test "no change can take back just the spot between two rivals" {
+  var desk = Desk {}
+  for name in ["ford", "fiat"] { desk.queue(name, category: "cars") }
+  desk.queue("coke")
+  expect desk.call("a", "01T12:00") == "ford/1 coke/1 fiat/1"
+
+  coke = SpotId { contract: "coke", number: 1 }
+  var taken_back = desk.state.spot(coke)
+  taken_back.settle("a", Outcome { seconds: 0, witness: :playback }, desk.now)
+  expect desk.broken_rule(state => state.spots.put(coke, taken_back))
+    == "no spot is taken back from between rivals"
+}
+
 const spots_rule = "a new contract has all of its spots"
 const cancel_rule = "a cancellation is final, and can't hide unplaced spots"
 
