@@ -4,7 +4,7 @@
 SPEC.md is a short brief. These are the guesses that its owner is likeliest to want changed.
 - **Who knows when the breaks are?** The playback system does, since live programs move them. It gives a break's start and length as it calls for the list, and the server fills the break then. So staff can't see ahead of time which break a make-good will get.
 - **What if a break moves after its list was sent?** A report says how long a spot aired, and not when. So playback has to report each spot as missed, and call for a new break. If it plays the old list at another time, the server can't keep the hours or the spacing.
-- **What if playback drops just one spot?** That may be the one between two rivals, and a list is never revised. To be safe, it has to report them all as missed and call for a new break.
+- **What if playback drops just one spot?** That may be the one between two rivals. Before the break starts, the server refuses to take it back until one of them has been. After that, it can only record what happened, so playback has to drop a rival too.
 - **Who competes?** Two different advertisers in the same product category.
 - **What does spacing keep apart?** The spots of one contract, and not all of an advertiser's.
 - **How short is clipped?** By a second or more. The whole spot is then owed again.
@@ -25,7 +25,7 @@ SPEC.md is a short brief. These are the guesses that its owner is likeliest to w
 - The whole break has to be within a contract's dates and hours. A campaign ends at midnight, even in a window that runs past it.
 - Spacing runs from the end of one break to the start of the next. Clipped, held and not yet reported spots count, and wholly missed ones don't.
 - A break is refused if it overlaps another that has spots, or is less than a second from it. Once all of those have outcomes, the time after the last that aired is free again.
-- Before a break starts, playback can only report 0 seconds, which takes the spot back. It can then go in any break that hasn't started, even one before the break that it was taken from.
+- Before a break starts, playback can only report 0 seconds, which takes the spot back. It can then go in any break that hasn't started, even one before the break that it was taken from. A whole list can always be taken back in playing order.
 - A report of more than the spot's length is refused. A late report settles a held spot without a review.
 - Calling for a break again gives the same list, until one of its spots has an outcome. Then it's refused.
 - A canceled contract's spots aren't listed as unplaced. Those already sent still need reports, and its name can't be used again. A contract can't be queued or canceled after its campaign.

@@ -52,7 +52,7 @@ A request is a line of words, and the first must be `AUTH staff|playback token`.
 | staff | `CANCEL contract` | Sends no more of its spots |
 | staff | `REVIEW break spot seconds` | Decides how long a held spot aired |
 | playback | `BREAK break start seconds` | Lists `spot seconds advertiser category` in playing order. Call before the break starts, with a new name for each break |
-| playback | `REPORT break spot seconds` | Says how long a spot aired. The reply is `aired`, `clipped` or `missed` |
+| playback | `REPORT break spot seconds` | Says how long a spot aired. The reply is `aired`, `clipped` or `missed`. Before the break, 0 takes the spot back, unless it's all that keeps two rivals apart |
 | both | `HELD [after-spot]` | Lists `spot break start` for spots with no report 15 minutes after their break's end |
 | both | `UNPLACED [after-spot]` | Lists `spot advertiser last-day attempts` for spots still owed after their campaign |
 | both | `CONTRACT contract` | Counts its spots by status |
@@ -84,7 +84,9 @@ Of today's commands:
 - A caller gets a role only if a token is accepted for that role. Only staff can review, and only playback can report. A command is confirmed only after the store says that it's saved.
 
 ## What's checked as it runs
-The proved rules on histories, sending, contracts, and when lists are made and that they're fixed are also checked at each save (`State.rules`), and a change that breaks one saves nothing. The check of hours and spacing isn't repeated there.
+The proved rules on histories, sending, contracts, and when lists are made and that they're fixed are also checked at each save (`State.rules`), and a change that breaks one saves nothing. The checks of hours, spacing and the gap between breaks aren't repeated there.
+
+Each save is also checked for leaving rivals side by side among the spots that remain in a break that hasn't started. It's proved that no command fails that check, and the check itself is tested.
 
 A few facts that span tables are assumed by the proofs and checked where they're used, such as that each spot in an old list has an attempt in that break, and aired for no more than its length.
 

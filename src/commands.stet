@@ -8,7 +8,7 @@ import ./protocol { Airing, Command }
 import ./refusal { Refusal }
 import ./scheduling
 import ./spots { Outcome, Placement, Spot, Witness }
-import ./state { Break, Contract, SpotTable, State }
+import ./state { Break, Contract, SpotTable, State, brings_rivals_together }
 
 // Filling a break looks at every contract whose campaign hasn't ended.
 const max_open_contracts = 10_000
@@ -200,6 +200,9 @@ fn settle(edit state: State, airing: Airing, witness: Witness, now: Moment) -> T
   var spot = state.spots.get(airing.spot) else fail Refusal.missing
   outcome = Outcome { seconds: airing.seconds, witness }
   spot.settle(airing.break_name, outcome, now)
+
+  before = copy state
   state.spots.put(airing.spot, spot)
+  if brings_rivals_together(before, state, airing.break_name, now) { fail Refusal.between_rivals }
   "OK {spot.verdict(outcome).name}"
 }

@@ -22,6 +22,7 @@ pub table Refusal | explanation: Str {
   reported        | "the break has been reported on, so its list can't be played again"
   not_in_break    | "that spot wasn't sent to that break"
   early           | "nothing can have aired before the break starts"
+  between_rivals  | "that spot keeps two rivals apart, so take one of them back first"
   not_held        | "that spot's report isn't overdue"
   settled         | "a different outcome has been recorded"
   too_long        | "a line has at most 1024 bytes"
