@@ -80,7 +80,8 @@ Of today's commands:
 - No saved spot that could go in a new break is passed over, unless the list has another spot of its contract, or there's nowhere to add it to the finished list. An unsent spot never goes instead of its contract's make-good. Which spots win when a break is full is only tested.
 - Unless it can't be saved, a well-formed call for a new break is refused exactly when the break has started, or is less than a second from a saved one whose spots may be on the air.
 - Playback's reply is made from the saved list, and a list is only given again while none of its spots has an outcome. The reply's text is only tested.
-- A report or review that's confirmed is on record, and changes no other spot. A review changes nothing unless the spot is held. When a spot becomes held is only tested.
+- A report or review that's confirmed is on record, and changes no other spot.
+- No command changes an unreported spot, except a report on it, or a review of it once it's held. It's held from 15 minutes after its break's end.
 - A caller gets a role only if a token is accepted for that role. Only staff can review, and only playback can report. A command is confirmed only after the store says that it's saved.
 
 ## What's checked as it runs

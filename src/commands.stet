@@ -20,6 +20,22 @@ pub fn run(edit state: State, command: Command, caller: Str, now: Moment) -> Tex
     state.breaks.row(name) is some(saved) and result == list_reply(saved.lineup)
   }
 
+  // Only playback's report, or a review once it's held, settles a spot that's waiting for either.
+  claim every id: SpotId {
+    if succeeds and (old state).spots.row(id) is some(was) and is_unreported(was) {
+      state.spots.row(id) == was
+        or (command is :report(airing) and airing.spot == id)
+        or (command is :review(airing) and airing.spot == id and was.is_held(now))
+    }
+  }
+
+  // A report or review that's confirmed is on record, and no other spot is touched.
+  claim if succeeds and command is :report(airing) | :review(airing) {
+    state.spots.row(airing.spot) is some(spot)
+      and spot.has_outcome(airing.break_name, airing.seconds)
+      and state.spots.differs_only_at(old state.spots, airing.spot)
+  }
+
   match command {
     :queue(contract, terms) => {
       queue(edit state, contract, terms, now)
@@ -33,6 +49,10 @@ pub fn run(edit state: State, command: Command, caller: Str, now: Moment) -> Tex
     :report(airing) => settle(edit state, airing, :playback, now)
     :review(airing) => settle(edit state, airing, :reviewer(caller), now)
   }
+}
+
+spec fn is_unreported(spot: Spot) -> Bool {
+  spot.placements.last() is some(latest) and latest.outcome is none
 }
 
 fn list_reply(lineup: Lineup) -> Text {
@@ -189,14 +209,6 @@ spec fn are_sent(
 }
 
 fn settle(edit state: State, airing: Airing, witness: Witness, now: Moment) -> Text {
-  // What's confirmed is on record, and no other spot is touched.
-  claim if succeeds {
-    state.spots.row(airing.spot) is some(spot)
-      and spot.has_outcome(airing.break_name, airing.seconds)
-  }
-
-  claim if succeeds { state.spots.differs_only_at(old state.spots, airing.spot) }
-
   var spot = state.spots.get(airing.spot) else fail Refusal.missing
   outcome = Outcome { seconds: airing.seconds, witness }
   spot.settle(airing.break_name, outcome, now)

@@ -52,6 +52,11 @@ pub fn Spot.needs_a_break(self) -> Bool {
 }
 
 pub fn Spot.is_held(self, now: Moment) -> Bool {
+  claim result
+    == (@placements.last() is some(latest)
+      and latest.outcome is none
+      and now >= latest.span.end() + 15m)
+
   @stage() is :unreported(span) and now >= span.end() + time_to_report
 }
 
