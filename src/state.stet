@@ -100,6 +100,17 @@ pub State is saved_state.Stored {
     kept_spots = tx.keeps_rule("a new contract has all of its spots", spots_are_queued)
     proved require kept_spots
 
+    spots_are_bought = after.spots.all_changes(before.spots, (id, earlier, _) => {
+      earlier is not none
+        or (not before.contracts.has(id.contract)
+          and after.contracts.get(id.contract) is some(contract)
+          and id.number <= contract.terms.spot_count)
+    })
+
+    kept_bought =
+      tx.keeps_rule("a new spot is one that a new contract has bought", spots_are_bought)
+    proved require kept_bought
+
     cancels_are_in_time = after.contracts.all_changes(before.contracts, (_, earlier, later) => {
       earlier is not some(was)
         or later?.is_canceled == was.is_canceled
@@ -121,6 +132,11 @@ pub State is saved_state.Stored {
     )
     kept_ahead = tx.keeps_rule("a list is only made before its break starts", lists_are_ahead)
     proved require kept_ahead
+
+    // A new list is judged against those already saved, so two at once could clash unseen.
+    lists_come_singly = after.breaks.size() <= before.breaks.size() + 1
+    kept_singly = tx.keeps_rule("lists are made one at a time", lists_come_singly)
+    proved require kept_singly
 
     histories_are_kept = after.spots.all_changes(
       before.spots,

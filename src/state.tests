@@ -109,6 +109,14 @@ test "a spot's new attempt and the list that has it are only saved together" {
   }) == list_rule
 }
 
+test "one change can't make two lists" {
+  desk = desk_after_break()
+  expect desk.broken_rule(state => {
+    save_list(edit state, [])
+    state.breaks.insert("c", Break { span: later_span, lineup: lineups.fill(60, []) })
+  }) == "lists are made one at a time"
+}
+
 test "a make-good can't be saved in a break that has started" {
   var desk = desk_after_break(0)
   desk.now = later_span.start + 1s
@@ -157,6 +165,16 @@ test "a contract can't be saved without each of its spots, at its length" {
       state.spots.insert(SpotId { contract: "fiat", number }, Spot(length))
     }
   }) == broken
+}
+
+test "a spot can't be added to an old contract, or without one, or beyond a new one's count" {
+  desk = desk_after_break()
+  extra = SpotId { contract: each("ford", "opel", "fiat"), number: 2 }
+  expect desk.broken_rule(state => {
+    state.contracts.insert("fiat", desk.state.contract("ford"))
+    state.spots.insert(SpotId { contract: "fiat", number: 1 }, Spot(30))
+    state.spots.insert(extra, Spot(30))
+  }) == "a new spot is one that a new contract has bought"
 }
 
 fn set_canceled(edit state: State, is_canceled: Bool) {
