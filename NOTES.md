@@ -8,14 +8,20 @@ SPEC.md is a short brief. These are the guesses that its owner is likeliest to w
 - **Who competes?** Two different advertisers in the same product category.
 - **What does spacing keep apart?** The spots of one contract, and not all of an advertiser's.
 - **How short is clipped?** By a second or more. The whole spot is then owed again.
-- **What if a report comes after a review, and disagrees?** The review stands, since a make-good may have gone out already, and the report is refused.
+- **What if a report comes after a review, and disagrees?** The review stands, since a make-good may have gone out already, and the report is refused. That's so even if none has, when the report could overrule it.
+- **What if a report or a review is wrong?** It's final, so a mistaken "aired" costs the advertiser its make-good. Staff could be given a way to correct one.
+- **Should a report wait until the spot can have finished?** It's accepted from the break's start, even if it says that 30 seconds aired. Refusing it would catch a faulty playback system, but also one whose clock is a little ahead.
+- **How far apart must two breaks be for their rivals not to be side by side?** One second. A longer gap would refuse more breaks.
+- **Should a list be rearranged to fit in another spot?** It isn't. Ford, Coke, Ford has no place for Fiat, even if Fiat's is a make-good and there's time to spare. Ford, Ford, Coke, Fiat would fit, but would play one advertiser twice running, and move a more urgent spot back.
+- **Should a short token be refused?** The server only warns as it starts. Guesses from a private network aren't slowed down, so a four-digit token falls in under a second.
+- **How long is history kept?** For ever, in memory, at about 40 MB for a million unsent spots. Old campaigns could be archived.
 
 ## Rules that must always hold
 1. A break never runs over its length.
 2. Competing advertisers are never side by side.
 3. Every spot, make-good or not, goes out within its contract's dates and hours, and keeps its spacing.
 4. A spot with no airing report is never replaced until someone has reviewed it, and one that aired in full is never sent again.
-5. A missed or clipped spot goes into a later break if there's one that can take it.
+5. A missed or clipped spot goes into a later break if there's one whose list has a place for it.
 6. No spot is lost. One that's still owed when its campaign ends is listed, and whatever the server has confirmed survives a crash.
 
 ## Other rules
