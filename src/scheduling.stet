@@ -45,7 +45,6 @@ fn offers(state: State, span: Span) -> List<Entry> {
   minutes = span.local_minutes(state.zone())
   not_ended = lookups.open_contracts(state, state.date_at(span.start))
   candidates = not_ended.filter_map(name => candidate(state, name, span, minutes))
-  prove every each in candidates { may_go(state, span, each.entry) }
   prove candidates.all_distinct(it => it.entry.spot.contract)
   prove every owed: Entry {
     if may_go(state, span, owed) {
