@@ -72,9 +72,9 @@ Of everything that's saved, by today's commands or by one that's added later:
 - Each spot in a new list has its contract's length, advertiser and category, and that contract isn't canceled and has no other spot in the list. Each local minute of the break is within the contract's dates and hours, and the break keeps its spacing from every saved attempt that may have aired or may yet. Reading the terms and times from a request is only tested.
 - A spot is only sent if it's new, or was already known to have fallen short. So one that's unreported, or on record as aired in full, never goes to another break.
 - A list is only made before its break starts. So a make-good's break is later than any that had started when it was chosen.
-- A new break is at least a second away from every other break's spots, apart from those that were wholly missed.
+- A new break is at least a second away from the spots in every saved list, apart from those that were wholly missed.
 - Each spot in a new list is recorded as sent to that break, and no spot is recorded as sent without one.
-- A new contract has all of its spots, and no others are ever added. No spot or attempt is ever removed, and a recorded outcome, a contract's terms and its time zone never change. A cancellation is final, and can't come after the campaign.
+- A new contract has all of its spots, and no spot is added in any other way. No spot or attempt is ever removed, and a recorded outcome, a contract's terms and its time zone never change. A cancellation is final, and can't come after the campaign.
 
 Of today's commands:
 - No saved spot that could go in a new break is passed over, unless the list has another spot of its contract, or there's nowhere to add it to the finished list. An unsent spot never goes instead of its contract's make-good. Which spots win when a break is full is only tested.
