@@ -1,38 +1,43 @@
 # Notes
 
 ## Open questions
-SPEC.md is a short brief. These are the guesses that its owner is likeliest to want changed.
-- **Who knows when the breaks are?** The playback system does, since live programs move them. It gives a break's start and length as it calls for the list, and the server fills the break then. So staff can't see ahead of time which break a make-good will get.
-- **What if a break moves after its list was sent?** A report says how long a spot aired, and not when. So playback has to report each spot as missed, and call for a new break. If it plays the old list at another time, the server can't keep the hours or the spacing.
-- **What if playback drops just one spot?** That may be the one between two rivals. Before the break starts, the server refuses to take it back until one of them has been. After that, it can only record what happened, so playback has to drop a rival too.
-- **Who competes?** Two different advertisers in the same product category.
-- **What does spacing keep apart?** The spots of one contract, and not all of an advertiser's.
-- **How short is clipped?** By a second or more. The whole spot is then owed again.
-- **What if a report comes after a review, and disagrees?** The review stands, since a make-good may have gone out already, and the report is refused. That's so even if none has, when the report could overrule it.
-- **What if a report or a review is wrong?** It's final, so a mistaken "aired" costs the advertiser its make-good. Staff could be given a way to correct one.
-- **Should a report wait until the spot can have finished?** It's accepted from the break's start, even if it says that 30 seconds aired. Refusing it would catch a faulty playback system, but also one whose clock is a little ahead.
-- **How far apart must two breaks be for their rivals not to be side by side?** One second. A longer gap would refuse more breaks.
-- **Should a list be rearranged to fit in another spot?** It isn't. Ford, Coke, Ford has no place for Fiat, even if Fiat's is a make-good and there's time to spare. Ford, Ford, Coke, Fiat would fit, but would play one advertiser twice running, and move a more urgent spot back.
-- **Should a short token be refused?** The server only warns as it starts. Guesses from a private network aren't slowed down, so a four-digit token falls in under a second.
-- **How long is history kept?** For ever, in memory, at about 40 MB for a million unsent spots. Old campaigns could be archived.
+- **Is naming all seven weekdays a change from naming none?** It's taken as the same terms, as `60m` is the same spacing as `1h`. So repeating a QUEUE that way is `OK`.
+- **Should `cannot_fit` count only the days that are left?** It counts all of a contract's permitted days, even those before it was queued, and doesn't look at its hours or spacing. So a contract that's queued late can be accepted with more spots than can still air. Due days count from its first date too, so it starts out in `BEHIND`.
 
 ## Rules that must always hold
 1. A break never runs over its length.
 2. Competing advertisers are never side by side.
 3. Every spot, make-good or not, goes out within its contract's dates and hours, and keeps its spacing.
-4. A spot with no airing report is never replaced until someone has reviewed it, and one that aired in full is never sent again.
-5. A missed or clipped spot goes into a later break if there's one whose list has a place for it.
-6. No spot is lost. One that's still owed when its campaign ends is listed, and whatever the server has confirmed survives a crash.
+4. No spot, make-good or not, goes out on a day that isn't permitted, over its daily limit or, if paced, before its due day.
+5. A spot with no airing report is never replaced until someone has reviewed it, and one that aired in full is never sent again.
+6. A spot that all of its terms allow is never passed over while the list has a place for it. So a missed or clipped spot goes into a later break if there's such a one.
+7. No spot is lost. One that its terms hold back is waiting until its campaign ends, and one that's still owed then is listed as unplaced. Whatever the server has confirmed survives a crash.
 
 ## Other rules
-- The campaign that ends soonest goes first, then a make-good before a first attempt, then the contract that was queued first. A break is filled in that order, and not to leave the fewest seconds unused.
-- A break has at most one spot of each contract, and a contract's make-goods go before its unsent spots. The one that was missed earliest goes first.
-- Spots go out as early as they can. Only the spacing spreads them over a campaign.
-- The whole break has to be within a contract's dates and hours. A campaign ends at midnight, even in a window that runs past it.
-- Spacing runs from the end of one break to the start of the next. Clipped, held and not yet reported spots count, and wholly missed ones don't.
-- A break is refused if it overlaps another that has spots, or is less than a second from it. Once all of those have outcomes, the time after the last that aired is free again.
-- Before a break starts, playback can only report 0 seconds, which takes the spot back. It can then go in any break that hasn't started, even one before the break that it was taken from. A whole list can always be taken back in playing order.
-- A report of more than the spot's length is refused. A late report settles a held spot without a review.
-- Calling for a break again gives the same list, until one of its spots has an outcome. Then it's refused.
+### Contracts
+- Competitors are two different advertisers in the same product category.
+- The whole break has to be within a contract's hours, and on its permitted days. A campaign ends at midnight after its last date, permitted or not, even in a window that runs past it.
+- Spacing keeps apart the spots of one contract, and not all of an advertiser's. It runs from the end of one break to the start of the next.
+- Clipped, held and not yet reported attempts count toward the spacing and the daily limit, as aired ones do, and wholly missed ones don't. An attempt counts on the day that its break starts.
+- Spots go out as early as their terms allow. A late spot stays due, so a paced campaign catches up.
+- A QUEUE is refused for a bad word first, then with `cannot_fit`, and only then with `exists` or `ended`. Its options and weekdays can be repeated in any order, but not changed. Contracts that were saved before there were options have none.
 - A canceled contract's spots aren't listed as unplaced. Those already sent still need reports, and its name can't be used again. A contract can't be queued or canceled after its campaign.
+
+### Breaks
+- Playback gives a break's start and length as it calls for the list, and the server fills the break then. So staff can't see ahead of time which break a make-good will get.
+- The contract with the least time left goes first, then a make-good before a first attempt, then the contract that was queued first. Its time left is its permitted days from the day that the break starts, that day included, times the minutes a day in its hours. Overlapping windows count once.
+- A break is filled in that order, and not to leave the fewest seconds unused. A list isn't rearranged to fit in another spot, so Ford, Coke, Ford has no place for Fiat.
+- A break has at most one spot of each contract, and a contract's make-goods go before its unsent spots. The one that was missed earliest goes first. A spot that isn't due yet never holds up one that is.
+- A break is refused if it overlaps another that has spots, or is less than a second from it. Once all of those have outcomes, the time after the last that aired is free again.
+- Calling for a break again gives the same list, until one of its spots has an outcome. Then it's refused.
+- If a break moves after its list was sent, playback has to report each spot as missed, and call for a new break. The server can't tell if a list is played at another time.
+
+### Reports
+- Before a break starts, playback can only report 0 seconds, which takes the spot back. It can then go in any break that hasn't started, even one before the break that it was taken from. A whole list can always be taken back in playing order.
+- Any report is accepted from the break's start, even if the spot can't have finished. From then on the server only records what happened, so if playback drops the spot between two rivals, it has to drop a rival too.
+- A spot is clipped if it's short by a second or more, and the whole spot is then owed again. A report of more than the spot's length is refused.
+- An outcome is final, even if it's wrong. A late report settles a held spot without a review, but one that disagrees with a review is refused.
+
+### Connections
+- A short token only draws a warning as the server starts.
 - A failed sign-in, an unknown command or a line over 1,024 bytes closes the connection. So do two silent hours, or 30 seconds before sign-in.
