@@ -48,7 +48,7 @@ A request is a line of words, and the first must be `AUTH staff|playback token`.
 
 | Who | Request | What it does |
 |-|-|-|
-| staff | `QUEUE contract advertiser category seconds count first-day last-day hours spacing` | Queues the spots `contract/1` to `contract/count`. Hours can be several windows, as in `06:00-09:00,22:00-02:00` |
+| staff | `QUEUE contract advertiser category seconds count first-day last-day hours spacing [options]` | Queues the spots `contract/1` to `contract/count`. Hours can be several windows, as in `06:00-09:00,22:00-02:00` |
 | staff | `CANCEL contract` | Sends no more of its spots |
 | staff | `REVIEW break spot seconds` | Decides how long a held spot aired |
 | playback | `BREAK break start seconds` | Lists `spot seconds advertiser category` in playing order. Call before the break starts, with a new name for each break |
@@ -57,6 +57,11 @@ A request is a line of words, and the first must be `AUTH staff|playback token`.
 | both | `UNPLACED [after-spot]` | Lists `spot advertiser last-day attempts` for spots still owed after their campaign |
 | both | `CONTRACT contract` | Counts its spots by status |
 | both | `SPOT spot` | Lists each break that it was sent to, and what came of it |
+
+`QUEUE` takes these options, in any order. They bind make-goods too, and their days are on the channel's clock.
+- `days=mon,wed,fri` names the weekdays allowed, from `mon tue wed thu fri sat sun`. Without it, all are. The campaign's dates on those weekdays are its *permitted days*.
+
+An unknown, repeated or malformed option gets `ERR bad_option`, and a contract with no permitted day gets `ERR cannot_fit`.
 
 `HELD` and `UNPLACED` give 1,000 lines at a time. Pass the last spot to get the next page.
 

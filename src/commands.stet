@@ -73,6 +73,7 @@ fn queue(edit state: State, name: Name, terms: Terms, now: Moment) {
     }
   }
 
+  if not terms.can_fit() { fail Refusal.cannot_fit }
   if state.contracts.get(name) is some(existing) {
     if existing.terms != terms or existing.is_canceled { fail Refusal.exists }
     return

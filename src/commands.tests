@@ -1,4 +1,4 @@
-import ./desk { Desk, moment }
+import ./desk { Desk, in_new_york, moment, new_york_time }
 
 const trucks = "QUEUE trucks ford cars 30 1 2027-03-01 2027-03-07 06:00-22:00 1h"
 
@@ -8,6 +8,36 @@ test "queuing a contract again is harmless, unless its terms differ" {
   expect desk.send(trucks) == "OK"
   expect desk.send(trucks.replace("1h", "2h")) == "ERR exists"
   expect desk.state.contracts.size() == 1
+}
+
+const working_week = "QUEUE a ford cars 30 5 2035-03-05 2035-03-09 00:00-24:00 0s"
+
+test "a contract's options can be repeated in any order, but not changed" {
+  var desk = in_new_york()
+  for options in ["days=mon,fri", "days=fri,mon"] {
+    expect desk.send("{working_week} {options}") == "OK"
+  }
+
+  expect desk.send("{working_week} {each("", "days=mon", "days=mon,fri,sat")}") == "ERR exists"
+  expect desk.send("CONTRACT a") == "OK waiting=5 sent=0 held=0 aired=0 unplaced=0 canceled=0"
+}
+
+test "naming all seven weekdays is the same as naming none" {
+  var desk = in_new_york()
+  expect desk.send(working_week) == "OK"
+  expect desk.send("{working_week} days=mon,tue,wed,thu,fri,sat,sun") == "OK"
+}
+
+test "a contract that can't fit is told so, even if its name is taken or its campaign has ended" {
+  var desk = in_new_york()
+  line = "{working_week} days=sat,sun"
+  expect desk.send(line) == "ERR cannot_fit"
+  expect desk.send("{line} more") == "ERR bad_option"
+  expect desk.send(working_week) == "OK"
+  expect desk.send(line) == "ERR cannot_fit"
+
+  desk.now = new_york_time("10T00:00")
+  expect desk.send(line.replace("QUEUE a", "QUEUE b")) == "ERR cannot_fit"
 }
 
 test "a campaign can be queued until its last day ends on the channel's clock" {

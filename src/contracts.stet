@@ -3,6 +3,7 @@ import time
 import ./airtime { LocalMinute, Span }
 import ./hours { Hours }
 import ./names { Length, Name, SpotNumber }
+import ./weekdays { Weekdays }
 
 // Both days are included, and are dates on the channel's clock.
 pub data Campaign { first_day: time.Date, last_day: time.Date } where first_day <= last_day
@@ -17,20 +18,33 @@ pub data Terms {
   campaign: Campaign,
   hours: Hours,
   spacing: Spacing,  // the least time between two breaks that carry these spots
+  weekdays: Weekdays = weekdays.all,
 }
 
 pub fn Campaign.has_ended(self, today: time.Date) -> Bool { today > @last_day }
 
 fn Campaign.includes(self, day: time.Date) -> Bool { day >= @first_day and not @has_ended(day) }
 
-// Whether a break that covers these minutes is within the contract's dates and hours. The whole
-// break has to be, since a spot moves up when one before it is dropped.
+// How many of the campaign's dates are on the contract's weekdays.
+pub fn Terms.permitted_days(self) -> Int {
+  @weekdays.count(@campaign.first_day.day_number(), @campaign.last_day.day_number() + 1)
+}
+
+// Whether the permitted days have room for all of the spots.
+pub fn Terms.can_fit(self) -> Bool { @permitted_days() > 0 }
+
+// Whether a break that covers these minutes is within the contract's permitted days and hours. The
+// whole break has to be, since a spot moves up when one before it is dropped.
 pub fn Terms.permit(self, minutes: [LocalMinute]) -> Bool {
   claim result == every at in minutes {
-    @campaign.first_day <= at.day <= @campaign.last_day and @hours.include(at.minute)
+    @campaign.first_day <= at.day <= @campaign.last_day
+      and @weekdays.include(at.day)
+      and @hours.include(at.minute)
   }
 
-  minutes.all(at => @campaign.includes(at.day) and @hours.include(at.minute))
+  minutes.all(at => {
+    @campaign.includes(at.day) and @weekdays.include(at.day) and @hours.include(at.minute)
+  })
 }
 
 // Whether a break is far enough from the others that carry this contract's spots.

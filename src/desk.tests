@@ -45,7 +45,27 @@ pub fn Desk.queue(
 // Calls for a break at a day and time in March 2027, such as "01T12:00". Returns its spots, or the
 // refusal.
 pub fn Desk.call(edit self, name: Str, start: Str, length: Int = 120) -> Text {
-  reply = @send("BREAK {name} 2027-03-{start}:00Z {length}")
+  spots_or_refusal(@send("BREAK {name} 2027-03-{start}:00Z {length}"))
+}
+
+fn spots_or_refusal(reply: Str) -> Text {
   if reply.starts_with("ERR") { return reply }
   reply.lines()[1..].map(line => "{line.cut(' ').0}").join(" ")
+}
+
+// ## March 2035 in New York, where the 5th is a Monday and the clocks go forward on the 11th
+
+pub fn in_new_york() -> Desk {
+  Desk { state: State { zone_name: "America/New_York" }, now: new_york_time("01T09:00") }
+}
+
+// Takes a day and a time, such as "05T10:00".
+pub fn new_york_time(at: Str) -> Moment {
+  moment("2035-03-{at}:00{if at < "11T02:00" { "-05:00" } else { "-04:00" }}")
+}
+
+// Calls for a break that's named after its start, such as "05t1000". Returns its spots.
+pub fn Desk.call_at(edit self, start: Str, length: Int = 30) -> Text {
+  name = start.lower_ascii().replace(":", "")
+  spots_or_refusal(@send("BREAK {name} {new_york_time(start)} {length}"))
 }

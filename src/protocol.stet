@@ -6,6 +6,7 @@ import ./hours
 import ./names { Length, Name, SpotId, SpotNumber }
 import ./refusal { Refusal }
 import ./spots { AiredSeconds }
+import ./weekdays
 
 // How long a spot aired in a break.
 pub data Airing { break_name: Name, spot: SpotId, seconds: AiredSeconds }
@@ -43,9 +44,10 @@ pub fn parse(line: [u8]) -> Request {
 }
 
 fn parse_queue(arguments: [Str]) -> Command {
-  [contract, advertiser, category, length, count, first_day, last_day, windows, spacing] =
+  [contract, advertiser, category, length, count, first_day, last_day, windows, spacing, ..] =
     arguments else fail Refusal.arguments
-  :queue(parse_name(contract), Terms {
+  name = parse_name(contract)
+  var terms = Terms {
     advertiser: parse_name(advertiser),
     category: parse_name(category),
     length: parse_length(length),
@@ -53,7 +55,23 @@ fn parse_queue(arguments: [Str]) -> Command {
     campaign: parse_campaign(first_day, last_day),
     hours: hours.parse(windows) else fail Refusal.bad_hours,
     spacing: parse_spacing(spacing),
-  })
+  }
+
+  read_options(edit terms, arguments[9..])
+  :queue(name, terms)
+}
+
+fn read_options(edit terms: Terms, words: [Str]) {
+  var seen = List<Str>()
+  for word in words {
+    [option, value] = word.split('=').list() else fail Refusal.bad_option
+    if seen.has(option) { fail Refusal.bad_option }
+    seen.push(option)
+    match option {
+      "days" => terms.weekdays = weekdays.parse(value) else fail Refusal.bad_option
+      else => fail Refusal.bad_option
+    }
+  }
 }
 
 fn parse_break(arguments: [Str]) -> Command {

@@ -3,7 +3,7 @@ test "a bad contract is told which part is wrong" {
   for (good, bad, refusal) in [
     ("QUEUE", "queue", Refusal.unknown),
     (" 1h", "", :arguments),
-    ("1h", "1h more", :arguments),
+    ("1h", "1h more", :bad_option),
     ("cars", "Cars", :bad_name),
     ("trucks", "trucks/1", :bad_name),
     (" 30 ", " 0 ", :bad_length),
@@ -19,6 +19,22 @@ test "a bad contract is told which part is wrong" {
   ] {
     expect refusal_of(line.replace(good, bad)) == refusal
   }
+}
+
+test "an unknown, repeated or malformed option is refused" {
+  options = each(
+    "days=mon,mon",
+    "days=",
+    "days",
+    "=mon",
+    "days=mon=tue",
+    "DAYS=mon",
+    "weekdays=mon",
+    "days=mon days=mon",
+    "days=mon,tue,wed,thu,fri,sat,sun days=mon",
+  )
+  expect refusal_of("QUEUE a ford cars 30 5 2035-03-05 2035-03-09 00:00-24:00 0s {options}")
+    == :bad_option
 }
 
 test "a bad break or report is told which part is wrong" {

@@ -10,10 +10,12 @@ pub table Refusal | explanation: Str {
   bad_dates       | "a campaign has a first and a last day, in that order, as in 2027-03-01"
   bad_hours       | "hours look like 06:00-09:00,22:00-02:00"
   bad_spacing     | "a spacing looks like 0s, 45m or 1h30m"
+  bad_option      | "an option looks like days=mon,wed,fri, and is given once"
   bad_seconds     | "a spot airs for 0 seconds or more, up to its length"
   bad_time        | "a time looks like 2027-03-01T20:15:00-05:00"
   bad_spot        | "a spot is its contract and its number, as in trucks/3"
   missing         | "there's no such contract, spot or break"
+  cannot_fit      | "the contract has too few permitted days for its spots"
   exists          | "that name has been used already"
   ended           | "the campaign has ended"
   full            | "10000 campaigns are already running or to come"

@@ -65,7 +65,7 @@ pub spec fn honors_contracts(state: State, span: Span, entries: [Entry]) -> Bool
 }
 
 // The entry is a spot that's free to go, with its contract's details, and the break is within that
-// contract's dates, hours and spacing.
+// contract's permitted days, hours and spacing.
 spec fn may_go(state: State, span: Span, entry: Entry) -> Bool {
   name = entry.spot.contract
   terms = state.contracts.row(name)?.terms else return false

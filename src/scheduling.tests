@@ -1,4 +1,4 @@
-import ./desk { Desk }
+import ./desk { Desk, in_new_york, new_york_time }
 
 test "a contract's spots go out in order, one to a break, until none is left" {
   var desk = Desk {}
@@ -160,4 +160,28 @@ test "a make-good goes before other contracts, unless they end sooner" {
   expect desk.call("a", "01T12:00") == "ford/1"
   expect desk.send("REPORT a ford/1 0") == "OK missed"
   expect desk.call("b", "01T13:00") == "visa/1 ford/1 coke/1"
+}
+
+test "the whole break has to be on permitted days, and the campaign outlasts the last of them" {
+  var desk = in_new_york()
+  expect desk.send("QUEUE a ford cars 30 2 2035-03-01 2035-03-04 22:00-02:00 0s days=fri") == "OK"
+  expect desk.call_at("01T23:59", 120) == ""
+  expect desk.call_at("02T01:00") == "a/1"
+  expect desk.call_at("02T23:59", 120) == ""
+  expect desk.call_at("03T01:00") == ""
+
+  desk.now = new_york_time("04T12:00")
+  expect desk.send("CONTRACT a") == "OK waiting=1 sent=0 held=1 aired=0 unplaced=0 canceled=0"
+  expect desk.send("UNPLACED") == "OK 0"
+  desk.now = new_york_time("05T00:00")
+  expect desk.send("UNPLACED") == "OK 1\na/2 ford 2035-03-04 0"
+}
+
+test "a make-good waits for a permitted day" {
+  var desk = in_new_york()
+  expect desk.send("QUEUE a ford cars 30 1 2035-03-05 2035-03-12 00:00-24:00 0s days=mon") == "OK"
+  expect desk.call_at("05T23:00") == "a/1"
+  expect desk.send("REPORT 05t2300 a/1 0") == "OK missed"
+  for start in ["06T00:00", "11T23:59"] { expect desk.call_at(start) == "" }
+  expect desk.call_at("12T00:00") == "a/1"
 }
