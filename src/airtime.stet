@@ -8,11 +8,28 @@ pub data Span { start: Moment, length: Length }
 
 pub data LocalMinute { day: time.Date, minute: Minute }
 
+// A date on the channel's clock. It lasts until `end`, which isn't always 24 hours from `start`.
+pub data Day { date: time.Date, start: Moment, end: Moment }
+
 // The first moment after the span.
 pub fn Span.end(self) -> Moment {
   claim result == @start + 1s * @length
 
   @start + Duration.from_seconds(@length)
+}
+
+// The day on which the span starts.
+pub fn Span.day(self, channel_zone: Zone) -> Day {
+  claim result.date == channel_zone.to_local(@start).date
+  claim result.start == channel_zone.start_of_day(result.date)
+  claim if result.date.plus_days(1) is some(next) { result.end == channel_zone.start_of_day(next) }
+
+  date = channel_zone.to_local(@start).date
+  start = channel_zone.start_of_day(date)
+
+  // The zone gives every later moment the calendar's last date, so that day never ends.
+  end = date.plus_days(1).map(next => channel_zone.start_of_day(next)) else start + forever
+  Day { date, start, end }
 }
 
 // Every minute that the channel's clock shows during the span. Its two ends wouldn't do, since

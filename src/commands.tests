@@ -14,11 +14,12 @@ const working_week = "QUEUE a ford cars 30 5 2035-03-05 2035-03-09 00:00-24:00 0
 
 test "a contract's options can be repeated in any order, but not changed" {
   var desk = in_new_york()
-  for options in ["days=mon,fri", "days=fri,mon"] {
+  for options in ["days=mon,fri daily=3", "daily=3 days=fri,mon"] {
     expect desk.send("{working_week} {options}") == "OK"
   }
 
-  expect desk.send("{working_week} {each("", "days=mon", "days=mon,fri,sat")}") == "ERR exists"
+  changed = each("", "daily=3", "days=mon,fri", "days=mon,fri,sat daily=3", "days=mon,fri daily=4")
+  expect desk.send("{working_week} {changed}") == "ERR exists"
   expect desk.send("CONTRACT a") == "OK waiting=5 sent=0 held=0 aired=0 unplaced=0 canceled=0"
 }
 
@@ -30,7 +31,7 @@ test "naming all seven weekdays is the same as naming none" {
 
 test "a contract that can't fit is told so, even if its name is taken or its campaign has ended" {
   var desk = in_new_york()
-  line = "{working_week} days=sat,sun"
+  line = "{working_week} {each("days=sat,sun", "days=sat,sun daily=9", "days=mon,fri daily=2")}"
   expect desk.send(line) == "ERR cannot_fit"
   expect desk.send("{line} more") == "ERR bad_option"
   expect desk.send(working_week) == "OK"
@@ -38,6 +39,11 @@ test "a contract that can't fit is told so, even if its name is taken or its cam
 
   desk.now = new_york_time("10T00:00")
   expect desk.send(line.replace("QUEUE a", "QUEUE b")) == "ERR cannot_fit"
+}
+
+test "a contract fits if its daily limit leaves just enough room" {
+  var desk = in_new_york()
+  expect desk.send("{working_week} {each("daily=1", "days=wed daily=5", "daily=10000")}") == "OK"
 }
 
 test "a campaign can be queued until its last day ends on the channel's clock" {

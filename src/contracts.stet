@@ -10,6 +10,8 @@ pub data Campaign { first_day: time.Date, last_day: time.Date } where first_day 
 
 pub type Spacing = Duration where it >= 0s
 
+pub type DailyLimit = Int where 1 <= it <= 10_000
+
 pub data Terms {
   advertiser: Name,
   category: Name,
@@ -19,6 +21,7 @@ pub data Terms {
   hours: Hours,
   spacing: Spacing,  // the least time between two breaks that carry these spots
   weekdays: Weekdays = weekdays.all,
+  daily_limit: DailyLimit? = none,  // the most attempts in breaks that start on one day
 }
 
 pub fn Campaign.has_ended(self, today: time.Date) -> Bool { today > @last_day }
@@ -31,7 +34,10 @@ pub fn Terms.permitted_days(self) -> Int {
 }
 
 // Whether the permitted days have room for all of the spots.
-pub fn Terms.can_fit(self) -> Bool { @permitted_days() > 0 }
+pub fn Terms.can_fit(self) -> Bool {
+  days = @permitted_days()
+  if @daily_limit is some(limit) { @spot_count <= limit * days } else { days > 0 }
+}
 
 // Whether a break that covers these minutes is within the contract's permitted days and hours. The
 // whole break has to be, since a spot moves up when one before it is dropped.

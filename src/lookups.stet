@@ -2,6 +2,7 @@
 // Their steps tell the prover how a range's bounds compare with the keys in it.
 import time
 import server/store
+import ./airtime { Day }
 import ./names { Name, SpotId }
 import ./spots { Spot }
 import ./state { Break, State }
@@ -87,20 +88,23 @@ pub spec fn is_unsent(state: State, id: SpotId) -> Bool {
 }
 
 // The contract's spots that have aired, or may yet, in a break that starts within these times.
-pub fn spots_on_air(state: State, contract: Name, first: Moment, last: Moment) -> List<Spot> {
+pub fn spots_on_air(
+  state: State,
+  contract: Name,
+  first: Moment,
+  last: Moment,
+) -> List<(SpotId, Spot)> {
   claim every id: SpotId, i: Size {
     if id.contract == contract
         and state.spots.row(id) is some(spot)
         and spot.placements.get(i) is some(placement)
         and placement.may_have_aired()
         and first <= placement.span.start <= last {
-      result.has(spot)
+      result.has((id, spot))
     }
   }
 
-  claim every spot in result {
-    any id: SpotId { id.contract == contract and state.spots.row(id) == spot }
-  }
+  claim every (id, spot) in result { id.contract == contract and state.spots.row(id) == spot }
 
   low: store.Prefix<(Name, Moment)> = (contract, first)
   high: store.Prefix<(Name, Moment)> = (contract, last)
@@ -124,7 +128,35 @@ pub fn spots_on_air(state: State, contract: Name, first: Moment, last: Moment) -
   }
 
   // The range has no other contract's spots, but a proof can't tell that of this index.
-  rows.filter(row => row.0.contract == contract).map(row => row.1)
+  rows.filter(row => row.0.contract == contract)
+}
+
+// A spot, and a position in its placements.
+pub data Attempt { spot: SpotId, index: Size }
+
+// The contract's attempts that count toward this day's limit.
+pub fn attempts_on(state: State, contract: Name, day: Day) -> Set<Attempt> {
+  claim every attempt: Attempt {
+    result.has(attempt) == (attempt.spot.contract == contract and counts_on(state, attempt, day))
+  }
+
+  // A spot is found once for each of its attempts, so a list would have some of them twice.
+  var attempts = Set<Attempt>()
+  for (id, spot) in spots_on_air(state, contract, day.start, day.end) {
+    for index, placement in spot.placements {
+      if placement.may_have_aired() and day.start <= placement.span.start < day.end {
+        attempts.add(Attempt { spot: id, index })
+      }
+    }
+  }
+
+  attempts
+}
+
+// The attempt's break starts on this day, and it isn't known to have been wholly missed.
+spec fn counts_on(state: State, attempt: Attempt, day: Day) -> Bool {
+  placement = state.spots.row(attempt.spot)?.placements.get(attempt.index) else return false
+  placement.outcome?.seconds != 0 and day.start <= placement.span.start < day.end
 }
 
 pub fn breaks_starting(state: State, first: Moment, last: Moment) -> List<(Name, Break)> {

@@ -1,7 +1,7 @@
 // Parses a line into a request. README.md describes the protocol.
 import time
 import ./airtime { Span }
-import ./contracts { Campaign, Spacing, Terms }
+import ./contracts { Campaign, DailyLimit, Spacing, Terms }
 import ./hours
 import ./names { Length, Name, SpotId, SpotNumber }
 import ./refusal { Refusal }
@@ -69,9 +69,15 @@ fn read_options(edit terms: Terms, words: [Str]) {
     seen.push(option)
     match option {
       "days" => terms.weekdays = weekdays.parse(value) else fail Refusal.bad_option
+      "daily" => terms.daily_limit = parse_daily_limit(value)
       else => fail Refusal.bad_option
     }
   }
+}
+
+fn parse_daily_limit(word: Str) -> DailyLimit {
+  attempts = word.parse_digits(10) else fail Refusal.bad_option
+  DailyLimit.of(attempts) else fail Refusal.bad_option
 }
 
 fn parse_break(arguments: [Str]) -> Command {

@@ -32,6 +32,12 @@ test "an unknown, repeated or malformed option is refused" {
     "weekdays=mon",
     "days=mon days=mon",
     "days=mon,tue,wed,thu,fri,sat,sun days=mon",
+    "daily=0",
+    "daily=10001",
+    "daily=99999999999999999999",
+    "daily=",
+    "daily=+2",
+    "daily=2 daily=2",
   )
   expect refusal_of("QUEUE a ford cars 30 5 2035-03-05 2035-03-09 00:00-24:00 0s {options}")
     == :bad_option

@@ -1,6 +1,6 @@
 // Chooses the spots for a break.
 import time
-import ./airtime { LocalMinute, Span }
+import ./airtime { Day, LocalMinute, Span }
 import ./contracts { Terms }
 import ./lineups { Entry, Lineup }
 import ./lookups { fell_short, is_open, is_unsent }
@@ -43,8 +43,9 @@ fn offers(state: State, span: Span) -> List<Entry> {
   }
 
   minutes = span.local_minutes(state.zone())
-  not_ended = lookups.open_contracts(state, state.date_at(span.start))
-  candidates = not_ended.filter_map(name => candidate(state, name, span, minutes))
+  day = span.day(state.zone())
+  not_ended = lookups.open_contracts(state, day.date)
+  candidates = not_ended.filter_map(name => candidate(state, name, span, minutes, day))
   prove candidates.all_distinct(it => it.entry.spot.contract)
   prove every owed: Entry {
     if may_go(state, span, owed) {
@@ -52,7 +53,8 @@ fn offers(state: State, span: Span) -> List<Entry> {
     }
   } by {
     prove not_ended.has(owed.spot.contract)
-    prove candidate(state, owed.spot.contract, span, minutes) is some(it) and candidates.has(it)
+    prove candidate(state, owed.spot.contract, span, minutes, day) is some(it)
+      and candidates.has(it)
   }
 
   candidates.sorted_by(it => it.urgency).map(it => it.entry)
@@ -65,7 +67,7 @@ pub spec fn honors_contracts(state: State, span: Span, entries: [Entry]) -> Bool
 }
 
 // The entry is a spot that's free to go, with its contract's details, and the break is within that
-// contract's permitted days, hours and spacing.
+// contract's permitted days, hours, spacing and daily limit.
 spec fn may_go(state: State, span: Span, entry: Entry) -> Bool {
   name = entry.spot.contract
   terms = state.contracts.row(name)?.terms else return false
@@ -76,6 +78,8 @@ spec fn may_go(state: State, span: Span, entry: Entry) -> Bool {
     and entry.length == terms.length
     and terms.permit(span.local_minutes(state.zone()))
     and is_spaced(state, name, terms.spacing, span)
+    and (terms.daily_limit is not some(limit)
+      or lookups.attempts_on(state, name, span.day(state.zone())).size + 1 <= limit)
 }
 
 // The spot is owed, and no list is waiting to play it.
@@ -100,9 +104,10 @@ spec fn is_spaced(state: State, contract: Name, spacing: Duration, span: Span) -
 }
 
 // A contract offers a break one spot at most.
-fn candidate(state: State, name: Name, span: Span, minutes: [LocalMinute]) -> Candidate? {
+fn candidate(state: State, name: Name, span: Span, minutes: [LocalMinute], day: Day) -> Candidate? {
   claim if result is some(offered) { offered.entry.spot.contract == name }
   claim if minutes == span.local_minutes(state.zone())
+      and day == span.day(state.zone())
       and is_open(state, name, state.date_at(span.start))
       and result is some(offered) {
     may_go(state, span, offered.entry)
@@ -110,6 +115,7 @@ fn candidate(state: State, name: Name, span: Span, minutes: [LocalMinute]) -> Ca
 
   claim every owed: Entry {
     if minutes == span.local_minutes(state.zone())
+        and day == span.day(state.zone())
         and owed.spot.contract == name
         and may_go(state, span, owed) {
       result is some(offered) and takes_turn_of(state, offered.entry.spot, owed.spot)
@@ -121,6 +127,9 @@ fn candidate(state: State, name: Name, span: Span, minutes: [LocalMinute]) -> Ca
   if not terms.permit(minutes) { return none }
   spot = SpotId { contract: name, number: try next_spot(state, name) }
   if not keeps_spacing(state, name, terms, span) { return none }
+  if terms.daily_limit is some(limit) and lookups.attempts_on(state, name, day).size >= limit {
+    return none
+  }
 
   Candidate {
     entry: Entry {
@@ -155,7 +164,7 @@ fn keeps_spacing(state: State, contract: Name, terms: Terms, span: Span) -> Bool
   // Any other break is too far from the span for the spacing to matter.
   first = span.start - terms.spacing - longest_break
   last = span.end() + terms.spacing
-  lookups.spots_on_air(state, contract, first, last).all(spot => {
+  lookups.spots_on_air(state, contract, first, last).all(((_, spot)) => {
     terms.keep_spacing(span, spot.placements.filter(it => it.may_have_aired()).map(it => it.span))
   })
 }

@@ -185,3 +185,62 @@ test "a make-good waits for a permitted day" {
   for start in ["06T00:00", "11T23:59"] { expect desk.call_at(start) == "" }
   expect desk.call_at("12T00:00") == "a/1"
 }
+
+test "a clipped attempt counts toward the daily limit, and a missed one doesn't" {
+  var desk = in_new_york()
+  expect desk.send("QUEUE a ford cars 30 3 2035-03-05 2035-03-07 00:00-24:00 0s daily=1") == "OK"
+  expect desk.call_at("05T10:00") == "a/1"
+  expect desk.call_at("05T11:00") == ""
+  expect desk.send("REPORT 05t1000 a/1 0") == "OK missed"
+  expect desk.call_at("05T12:00") == "a/1"
+  desk.now = new_york_time("05T12:01")
+  expect desk.send("REPORT 05t1200 a/1 10") == "OK clipped"
+  expect desk.call_at("05T21:00") == ""
+  expect desk.call_at("06T10:00") == "a/1"
+}
+
+test "held and aired attempts count toward the daily limit, and each of a spot's counts once" {
+  var desk = in_new_york()
+  expect desk.send("QUEUE a ford cars 30 6 2035-03-05 2035-03-07 00:00-24:00 0s daily=4") == "OK"
+  for (hour, seconds) in [(10, 10), (11, 30)] {
+    expect desk.call_at("05T{hour}:00") == "a/1"
+    desk.now = new_york_time("05T{hour}:01")
+    expect desk.send("REPORT 05t{hour}00 a/1 {seconds}").starts_with("OK")
+  }
+
+  expect desk.call_at("05T12:00") == "a/2"
+  desk.now = new_york_time("05T13:00")
+  expect desk.call_at("05T14:00") == "a/3"
+  expect desk.call_at("05T15:00") == ""
+  expect desk.send("CONTRACT a") == "OK waiting=3 sent=1 held=1 aired=1 unplaced=0 canceled=0"
+}
+
+test "an attempt counts on the day that its break starts, whatever the order of calls" {
+  var desk = in_new_york()
+  expect desk.send("QUEUE a ford cars 30 4 2035-03-05 2035-03-09 00:00-24:00 0s daily=1") == "OK"
+  expect desk.call_at("07T00:00") == "a/1"
+  expect desk.call_at("05T23:59", 120) == "a/2"
+  expect desk.call_at("05T00:00") == ""
+  expect desk.call_at("06T12:00") == "a/3"
+  expect desk.call_at("07T23:59") == ""
+}
+
+test "the daily limit follows a day of 23 hours, and one of 25" {
+  var desk = in_new_york()
+  expect desk.send("QUEUE a ford cars 30 3 2035-03-05 2035-12-31 00:00-24:00 0s daily=1") == "OK"
+  (first, last, next) = each(
+    ("03-11T00:00:00-05:00", "03-11T23:59:00-04:00", "03-12T00:00:00-04:00"),
+    ("11-04T23:59:00-05:00", "11-04T00:00:00-04:00", "11-05T00:00:00-05:00"),
+  )
+  expect desk.send("BREAK a 2035-{first} 30") == "OK 1\na/1 30 ford cars"
+  expect desk.send("BREAK b 2035-{next} 30") == "OK 1\na/2 30 ford cars"
+  expect desk.send("REPORT b a/2 0") == "OK missed"
+  expect desk.send("BREAK c 2035-{last} 30") == "OK 0"
+}
+
+test "the daily limit holds on the last date that can be written" {
+  var desk = Desk { state: State { zone_name: each("Pacific/Kiritimati", "Pacific/Pago_Pago") } }
+  expect desk.send("QUEUE a ford cars 30 2 0000-01-01 9999-12-31 00:00-24:00 0s daily=1") == "OK"
+  expect desk.send("BREAK a 9999-12-31T23:59:00Z 30") == "OK 1\na/1 30 ford cars"
+  expect desk.send("BREAK b 9999-12-31T{each("11:00", "23:00")}:00Z 30") == "OK 0"
+}
