@@ -61,6 +61,7 @@ A request is a line of words, and the first must be `AUTH staff|playback token`.
 `QUEUE` takes these options, in any order. They bind make-goods too, and their days are on the channel's clock.
 - `days=mon,wed,fri` names the weekdays allowed, from `mon tue wed thu fri sat sun`. Without it, all are. The campaign's dates on those weekdays are its *permitted days*.
 - `daily=N`, from 1 to 10,000, allows at most N attempts a day. Wholly missed ones don't count.
+- `pace=even` keeps each spot out of breaks that start before its *due day*. With C spots and D permitted days, spot n is due on permitted day number 1 + (n − 1) × D ÷ C, rounded down.
 
 An unknown, repeated or malformed option gets `ERR bad_option`, and a contract with no permitted day, or more spots than its daily limit leaves room for, gets `ERR cannot_fit`.
 

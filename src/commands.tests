@@ -18,7 +18,14 @@ test "a contract's options can be repeated in any order, but not changed" {
     expect desk.send("{working_week} {options}") == "OK"
   }
 
-  changed = each("", "daily=3", "days=mon,fri", "days=mon,fri,sat daily=3", "days=mon,fri daily=4")
+  changed = each(
+    "",
+    "daily=3",
+    "days=mon,fri",
+    "days=mon,fri,sat daily=3",
+    "days=mon,fri daily=4",
+    "days=mon,fri daily=3 pace=even",
+  )
   expect desk.send("{working_week} {changed}") == "ERR exists"
   expect desk.send("CONTRACT a") == "OK waiting=5 sent=0 held=0 aired=0 unplaced=0 canceled=0"
 }

@@ -22,6 +22,7 @@ pub data Terms {
   spacing: Spacing,  // the least time between two breaks that carry these spots
   weekdays: Weekdays = weekdays.all,
   daily_limit: DailyLimit? = none,  // the most attempts in breaks that start on one day
+  is_paced: Bool = false,           // whether each spot waits for its due day
 }
 
 pub fn Campaign.has_ended(self, today: time.Date) -> Bool { today > @last_day }
@@ -29,8 +30,28 @@ pub fn Campaign.has_ended(self, today: time.Date) -> Bool { today > @last_day }
 fn Campaign.includes(self, day: time.Date) -> Bool { day >= @first_day and not @has_ended(day) }
 
 // How many of the campaign's dates are on the contract's weekdays.
-pub fn Terms.permitted_days(self) -> Int {
-  @weekdays.count(@campaign.first_day.day_number(), @campaign.last_day.day_number() + 1)
+fn Terms.permitted_days(self) -> Int { @permitted_days_through(@campaign.last_day) }
+
+fn Terms.permitted_days_through(self, day: time.Date) -> Int {
+  end = min(day.day_number(), @campaign.last_day.day_number()) + 1
+  @weekdays.count(@campaign.first_day.day_number(), end)
+}
+
+// How many spots have their due days among the first few permitted days.
+fn Terms.due_within(self, days: Int) -> Int {
+  // Spot n is due on permitted day number 1 + (n - 1) * D / C.
+  claim every n in 1..=@spot_count {
+    if @permitted_days() > 0 {
+      (n <= result) == (1 + (n - 1) * @permitted_days() / @spot_count <= days)
+    }
+  }
+
+  (days * @spot_count).ceil_div(@permitted_days())
+}
+
+// The highest number of a spot that may go in a break that starts on this day.
+pub fn Terms.last_released(self, day: time.Date) -> Int {
+  if @is_paced { @due_within(@permitted_days_through(day)) } else { names.max_spots }
 }
 
 // Whether the permitted days have room for all of the spots.

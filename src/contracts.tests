@@ -44,3 +44,25 @@ test "spacing is kept from earlier breaks and from later ones" {
   expect all_day.keep_spacing(span(each("02T10:59:00", "02T13:01:00")), others)
   expect not all_day.keep_spacing(span(each("02T10:59:01", "02T12:00:00", "02T13:00:59")), others)
 }
+
+test "a paced spot is released on its due day" (days: Weekdays, count: SpotNumber, later: u8) {
+  plain = terms("00:00-24:00")
+  first_day = plain.campaign.first_day
+  last_day = first_day.plus_days(later) else panic("it's within a year")
+  paced = Terms {
+    ..plain,
+    spot_count: count,
+    campaign: Campaign { first_day, last_day },
+    weekdays: days,
+    is_paced: true,
+  }
+
+  permitted = first_day.through(last_day).filter(it => days.include(it))
+  expect paced.can_fit() == not permitted.is_empty()
+  if permitted.is_empty() { return }
+
+  due_days = List.filled_by(count, i => permitted[i * permitted.size / count])
+  for day in first_day.with_day(1).through(last_day) {
+    expect paced.last_released(day) == due_days.partition_point(it => it <= day)
+  }
+}

@@ -54,17 +54,26 @@ proof fn keys_are_in_date_order(last_day: time.Date, name: Name, day: time.Date)
   claim is_key_before(last_day, name, day) == (last_day < day)
 }
 
-// Of the contract's spots that need a make-good, the one that was missed earliest.
-pub fn first_missed(state: State, contract: Name) -> SpotId? {
-  claim if result is some(id) { id.contract == contract and fell_short(state, id) }
+// Of the contract's spots up to number `last` that need a make-good, the one missed earliest.
+pub fn first_missed(state: State, contract: Name, last: Int) -> SpotId? {
+  claim if result is some(id) {
+    id.contract == contract and id.number <= last and fell_short(state, id)
+  }
+
   claim every id: SpotId {
-    if id.contract == contract and fell_short(state, id) { result is not none }
+    if id.contract == contract and id.number <= last and fell_short(state, id) {
+      result is not none
+    }
   }
 
   own: store.Prefix<(Name, Moment)> = contract
   prove every at: Moment { own.covers((contract, at)) }
 
-  state.spots.all_by(it => it.missed_at).under(own).limit(1).keys().first()
+  earliest = try state.spots.all_by(it => it.missed_at).under(own).limit(1).keys().first()
+  if earliest.number <= last { return earliest }
+
+  // It was taken back from a later day's break, which is rare enough to look through the rest.
+  state.spots.all_by(it => it.missed_at).under(own).keys().first_where(id => id.number <= last)
 }
 
 // The spot is known to have aired for less than its length in the last break that it was sent to.
@@ -74,13 +83,18 @@ pub spec fn fell_short(state: State, id: SpotId) -> Bool {
   latest.outcome is some(outcome) and outcome.seconds < spot.length
 }
 
-pub fn first_unsent(state: State, contract: Name) -> SpotId? {
-  claim if result is some(id) { id.contract == contract and is_unsent(state, id) }
-  claim every id: SpotId {
-    if id.contract == contract and is_unsent(state, id) { result is not none }
+// Of the contract's spots up to number `last`, the first that's never been sent.
+pub fn first_unsent(state: State, contract: Name, last: Int) -> SpotId? {
+  claim if result is some(id) {
+    id.contract == contract and id.number <= last and is_unsent(state, id)
   }
 
-  state.spots.all_with_key(it => it.unsent, contract).limit(1).keys().first()
+  claim every id: SpotId {
+    if id.contract == contract and id.number <= last and is_unsent(state, id) { result is not none }
+  }
+
+  lowest = try state.spots.all_with_key(it => it.unsent, contract).limit(1).keys().first()
+  if lowest.number <= last { lowest } else { none }
 }
 
 pub spec fn is_unsent(state: State, id: SpotId) -> Bool {

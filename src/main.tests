@@ -181,6 +181,27 @@ test "the server goes by its own clock and zone, from a break to the list of unp
   })
 }
 
+test "a paced campaign keeps its days and its pace over a restart" {
+  with_server(() => {
+    line = "QUEUE a ford cars 30 4 2035-03-05 2035-03-09 00:00-24:00 0s"
+    expect send("staff", "{line} pace=even days=fri,mon,wed") == "OK"
+    expect_lists("playback", [("05t10", "a/1"), ("05t11", "a/2"), ("05t12", ""), ("06t10", "")])
+
+    power_loss()
+    start([])
+    sign_in("after", :playback)
+    expect_lists("after", [("07t10", "a/3"), ("07t11", ""), ("08t10", ""), ("09t10", "a/4")])
+  })
+}
+
+// Each break is named after its day and hour in March 2035, and gets one of ford's spots or none.
+fn expect_lists(connection: Str, lists: [(Str, Str)]) {
+  for (name, spot) in lists {
+    expect send(connection, "BREAK {name} 2035-03-{name.upper_ascii()}:00:00+01:00 30")
+      == if spot.is_empty() { "OK 0" } else { "OK 1\n{spot} 30 ford cars" }
+  }
+}
+
 // Sends the only spot to the break "a", and lets its report become overdue.
 fn hold_trucks() {
   expect send("staff", trucks) == "OK"

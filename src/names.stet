@@ -10,8 +10,10 @@ pub const max_length = 3_600
 // The length of a spot or a break, in seconds.
 pub type Length = Int where 1 <= it <= max_length
 
+pub const max_spots = 10_000
+
 // A contract's spots are numbered from 1.
-pub type SpotNumber = Int where 1 <= it <= 10_000
+pub type SpotNumber = Int where 1 <= it <= max_spots
 
 pub data SpotId { contract: Name, number: SpotNumber }
 

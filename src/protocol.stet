@@ -70,6 +70,7 @@ fn read_options(edit terms: Terms, words: [Str]) {
     match option {
       "days" => terms.weekdays = weekdays.parse(value) else fail Refusal.bad_option
       "daily" => terms.daily_limit = parse_daily_limit(value)
+      "pace" if value == "even" => terms.is_paced = true
       else => fail Refusal.bad_option
     }
   }

@@ -38,6 +38,9 @@ test "an unknown, repeated or malformed option is refused" {
     "daily=",
     "daily=+2",
     "daily=2 daily=2",
+    "pace=fast",
+    "pace=",
+    "pace=even daily=2 pace=even",
   )
   expect refusal_of("QUEUE a ford cars 30 5 2035-03-05 2035-03-09 00:00-24:00 0s {options}")
     == :bad_option

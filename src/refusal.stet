@@ -10,7 +10,7 @@ pub table Refusal | explanation: Str {
   bad_dates       | "a campaign has a first and a last day, in that order, as in 2027-03-01"
   bad_hours       | "hours look like 06:00-09:00,22:00-02:00"
   bad_spacing     | "a spacing looks like 0s, 45m or 1h30m"
-  bad_option      | "an option looks like days=mon,wed,fri or daily=2, and is given once"
+  bad_option      | "an option looks like days=mon,wed,fri, daily=2 or pace=even, and is given once"
   bad_seconds     | "a spot airs for 0 seconds or more, up to its length"
   bad_time        | "a time looks like 2027-03-01T20:15:00-05:00"
   bad_spot        | "a spot is its contract and its number, as in trucks/3"

@@ -67,7 +67,7 @@ pub spec fn honors_contracts(state: State, span: Span, entries: [Entry]) -> Bool
 }
 
 // The entry is a spot that's free to go, with its contract's details, and the break is within that
-// contract's permitted days, hours, spacing and daily limit.
+// contract's permitted days, hours, spacing, daily limit and pace.
 spec fn may_go(state: State, span: Span, entry: Entry) -> Bool {
   name = entry.spot.contract
   terms = state.contracts.row(name)?.terms else return false
@@ -78,6 +78,7 @@ spec fn may_go(state: State, span: Span, entry: Entry) -> Bool {
     and entry.length == terms.length
     and terms.permit(span.local_minutes(state.zone()))
     and is_spaced(state, name, terms.spacing, span)
+    and entry.spot.number <= terms.last_released(state.date_at(span.start))
     and (terms.daily_limit is not some(limit)
       or lookups.attempts_on(state, name, span.day(state.zone())).size + 1 <= limit)
 }
@@ -125,7 +126,8 @@ fn candidate(state: State, name: Name, span: Span, minutes: [LocalMinute], day: 
   contract = state.contract(name)
   terms = contract.terms
   if not terms.permit(minutes) { return none }
-  spot = SpotId { contract: name, number: try next_spot(state, name) }
+  number = try next_spot(state, name, terms.last_released(day.date))
+  spot = SpotId { contract: name, number }
   if not keeps_spacing(state, name, terms, span) { return none }
   if terms.daily_limit is some(limit) and lookups.attempts_on(state, name, day).size >= limit {
     return none
@@ -146,16 +148,20 @@ fn candidate(state: State, name: Name, span: Span, minutes: [LocalMinute], day: 
   }
 }
 
-// The spot that was missed earliest, or else the first that's never been sent.
-fn next_spot(state: State, contract: Name) -> SpotNumber? {
-  claim if result is some(number) { is_free(state, SpotId { contract, number }) }
+// Of the spots up to number `last`, the one that was missed earliest, or else the first unsent.
+fn next_spot(state: State, contract: Name, last: Int) -> SpotNumber? {
+  claim if result is some(number) {
+    number <= last and is_free(state, SpotId { contract, number })
+  }
+
   claim every owed: SpotId {
-    if owed.contract == contract and is_free(state, owed) {
+    if owed.contract == contract and owed.number <= last and is_free(state, owed) {
       result is some(number) and takes_turn_of(state, SpotId { contract, number }, owed)
     }
   }
 
-  (lookups.first_missed(state, contract) else lookups.first_unsent(state, contract))?.number
+  missed = lookups.first_missed(state, contract, last)
+  (missed else lookups.first_unsent(state, contract, last))?.number
 }
 
 fn keeps_spacing(state: State, contract: Name, terms: Terms, span: Span) -> Bool {

@@ -244,3 +244,33 @@ test "the daily limit holds on the last date that can be written" {
   expect desk.send("BREAK a 9999-12-31T23:59:00Z 30") == "OK 1\na/1 30 ford cars"
   expect desk.send("BREAK b 9999-12-31T{each("11:00", "23:00")}:00Z 30") == "OK 0"
 }
+
+test "a make-good that isn't due yet waits, and doesn't hold up one that is" {
+  var desk = in_new_york()
+  expect desk.send("QUEUE a ford cars 30 2 2035-03-05 2035-03-06 00:00-24:00 0s pace=even") == "OK"
+  expect desk.call_at("06T12:00") == "a/1"
+  expect desk.call_at("06T10:00") == "a/2"
+  for line in ["REPORT 06t1200 a/1 0", "REPORT 06t1000 a/2 0"] {
+    expect desk.send(line) == "OK missed"
+  }
+
+  expect desk.call_at("05T10:00") == "a/1"
+  expect desk.call_at("05T11:00") == ""
+  expect desk.call_at("06T14:00") == "a/2"
+}
+
+test "a paced spot goes by the day that its break starts, and catches up within the daily limit" {
+  var desk = in_new_york()
+  expect desk.send("QUEUE a ford cars 30 5 2035-03-05 2035-03-09 00:00-24:00 0s pace=even daily=2")
+    == "OK"
+  expect desk.call_at("05T10:00") == "a/1"
+  expect desk.call_at("05T23:59", 120) == ""
+  for (start, list) in [("09T10:00", "a/2"), ("09T11:00", "a/3"), ("09T12:00", "")] {
+    expect desk.call_at(start) == list
+  }
+
+  desk.now = new_york_time("09T23:59")
+  expect desk.send("CONTRACT a") == "OK waiting=2 sent=0 held=3 aired=0 unplaced=0 canceled=0"
+  desk.now = new_york_time("10T00:00")
+  expect desk.send("UNPLACED") == "OK 2\na/4 ford 2035-03-09 0\na/5 ford 2035-03-09 0"
+}
