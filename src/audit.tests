@@ -6,8 +6,10 @@ import ./state { State }
 
 const hour = 3_600
 const day = 24 * hour
+const weekday_names: [Str] = ["mon", "tue", "wed", "thu", "fri", "sat", "sun"]
 
 // Times count seconds, and days count from 0, from the start of March 2027 on the channel's clock.
+// Day 0 is a Monday.
 data Order {
   name: Text,
   advertiser: Int,
@@ -19,6 +21,9 @@ data Order {
   opening_hour: Int,
   open_hours: Int,
   spacing: Int,
+  weekdays: List<Int>? = none,
+  daily: Int? = none,
+  is_paced: Bool = false,
 }
 
 data Slot { name: Text, start: Int, end: Int }
@@ -38,10 +43,16 @@ data Audit {
   plays: List<Play> = [],
 }
 
-test "random days of traffic keep every rule" (seed: u32) {
+test "random days of traffic keep every rule" (seed: u32) { run_days(seed, has_options: false) }
+
+test "random days of campaigns with options keep every rule" (seed: u32) {
+  run_days(seed, has_options: true)
+}
+
+fn run_days(seed: u32, has_options: Bool) {
   var rng = random.new(seed)
   var audit = Audit { desk: Desk { state: State { zone_name: "Asia/Kolkata" }, now: moment_at(0) } }
-  for _ in 0..8 { audit.queue(edit rng) }
+  while audit.orders.size < 8 { audit.queue(edit rng, has_options) }
 
   for step in 0..120 {
     match rng.below(12) {
@@ -49,6 +60,8 @@ test "random days of traffic keep every rule" (seed: u32) {
       2 | 3 | 4 => audit.settle_some(edit rng)
       5 => audit.call_again(edit rng)
       6 if rng.below(4) == 0 => audit.cancel(edit rng)
+      7 | 8 if has_options =>
+        audit.call(audit.pick_slot(edit rng, "b{step}").later_by(day * rng.below(4)))
       else => audit.call(audit.pick_slot(edit rng, "b{step}"))
     }
 
@@ -57,7 +70,7 @@ test "random days of traffic keep every rule" (seed: u32) {
 
   audit.check_unplaced()
   audit.check_tallies()
-  audit.wait(3 * day)
+  audit.wait(9 * day)
   audit.check_unplaced()
   audit.check_tallies()
 }
@@ -80,9 +93,9 @@ fn Audit.wait(edit self, seconds: Int) {
   @desk.now = moment_at(@now)
 }
 
-fn Audit.queue(edit self, edit rng: random.Rng) {
+fn Audit.queue(edit self, edit rng: random.Rng, has_options: Bool) {
   first_day = pick(edit rng, [0, 0, 1])
-  order = Order {
+  var order = Order {
     name: "c{@orders.size}",
     advertiser: rng.below(3),
     category: rng.below(2),
@@ -95,12 +108,44 @@ fn Audit.queue(edit self, edit rng: random.Rng) {
     spacing: pick(edit rng, [0, 600, hour, 13 * hour]),
   }
 
+  options = if has_options { order.add_options(edit rng) } else { "" }
   product = "a{order.advertiser} k{order.category} {order.length} {order.count}"
   campaign = "2027-03-0{order.first_day + 1} 2027-03-0{order.last_day + 1}"
   closing_hour = (order.opening_hour + order.open_hours) % 24
   hours = "{order.opening_hour.zero_pad(2)}:00-{closing_hour.zero_pad(2)}:00"
-  expect @desk.send("QUEUE {order.name} {product} {campaign} {hours} {order.spacing}s") == "OK"
+  reply = @desk.send("QUEUE {order.name} {product} {campaign} {hours} {order.spacing}s {options}")
+  days = order.permitted_days().size
+  if days == 0 or (order.daily is some(limit) and order.count > limit * days) {
+    expect reply == "ERR cannot_fit"
+    return
+  }
+
+  expect reply == "OK"
   @orders.push(order)
+}
+
+// Returns the words that ask for them. The campaign may get longer, so that they have more effect.
+fn Order.add_options(edit self, edit rng: random.Rng) -> Text {
+  @last_day += pick(edit rng, [0, 1, 2, 6])
+  var words = List<Text>()
+  if rng.below(2) == 0 {
+    var weekdays: List<Int> = [0, 1, 2, 3, 4, 5, 6]
+    rng.shuffle(edit weekdays)
+    weekdays.truncate(1 + rng.below(7))
+    words.push("days={weekdays.map(it => weekday_names[it]).join(",")}")
+    @weekdays = weekdays
+  }
+
+  if rng.below(2) == 0 {
+    limit = 1 + rng.below(3)
+    words.push("daily={limit}")
+    @daily = limit
+  }
+
+  @is_paced = rng.below(2) == 0
+  if @is_paced { words.push("pace=even") }
+  rng.shuffle(edit words)
+  words.join(" ")
 }
 
 fn Audit.cancel(edit self, edit rng: random.Rng) {
@@ -131,6 +176,10 @@ fn Audit.pick_slot(self, edit rng: random.Rng, name: Str) -> Slot {
   }
 
   Slot { name, start, end: start + length }
+}
+
+fn Slot.later_by(self, seconds: Int) -> Slot {
+  Slot { ..self, start: @start + seconds, end: @end + seconds }
 }
 
 fn Audit.ask_for(edit self, slot: Slot) -> Text {
@@ -195,8 +244,19 @@ fn Audit.settle_some(edit self, edit rng: random.Rng) {
 
 fn Order.spots(self) -> List<Text> { List.filled_by(@count, i => "{@name}/{i + 1}") }
 
+fn Order.permitted_days(self) -> List<Int> {
+  dates = List.filled_by(@last_day - @first_day + 1, i => @first_day + i)
+  dates.filter(date => @weekdays is not some(named) or named.has(date % 7))
+}
+
+fn Order.due_day(self, spot: Str) -> Int {
+  number = spot.cut('/').1?.to_int() else panic("a spot has a number")
+  days = @permitted_days()
+  days[(number - 1) * days.size / @count]
+}
+
 fn Order.permits(self, second: Int) -> Bool {
-  @first_day <= second / day <= @last_day
+  @permitted_days().has(second / day)
     and (second / hour - @opening_hour).floor_mod(24) < @open_hours
 }
 
@@ -232,8 +292,10 @@ fn Audit.is_owed(self, spot: Str) -> Bool {
 
 // A break here is no longer than any gap in the hours, so it's enough to test its ends.
 fn Audit.may_send(self, order: Order, spot: Str, slot: Slot) -> Bool {
+  var that_day = 0
   for play in @plays {
     if play.order.name != order.name { continue }
+    if play.aired != 0 and play.slot.start / day == slot.start / day { that_day += 1 }
     gap = max(slot.start - play.slot.end, play.slot.start - slot.end)
     if play.aired != 0 and gap < order.spacing { return false }
   }
@@ -242,6 +304,8 @@ fn Audit.may_send(self, order: Order, spot: Str, slot: Slot) -> Bool {
     and @is_owed(spot)
     and order.permits(slot.start)
     and order.permits(slot.end - 1)
+    and (order.daily is not some(limit) or that_day < limit)
+    and (not order.is_paced or order.due_day(spot) <= slot.start / day)
 }
 
 fn Audit.last_play(self, spot: Str) -> read Play? { @plays.last_where(play => play.spot == spot) }

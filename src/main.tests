@@ -235,6 +235,20 @@ test "when two breaks are called for at once, only one gets the last spot" {
   })
 }
 
+test "when two breaks are called for at once, only one gets the day's last attempt" {
+  with_server(() => {
+    sign_in("backup", :playback)
+    expect send("staff", "{trucks.replace(" 30 1 ", " 30 2 ")} daily=1") == "OK"
+    calls = [
+      ("playback", "BREAK a 2900-01-01T10:00:00Z 60"),
+      ("backup", "BREAK b 2900-01-01T11:00:00Z 60"),
+    ]
+    replies =
+      simulate(only: [], () => tasks.map(calls, ((connection, line)) => send(connection, line)))
+    expect replies.sorted() == ["OK 0", list_with_trucks]
+  })
+}
+
 test "when a review and a late report cross, only one counts" {
   with_server(() => {
     hold_trucks()
