@@ -320,7 +320,8 @@ fn Audit.check_most_urgent_is_in(self, list: [Order], slot: Slot) {
   ranked = @orders.filter_map(order => {
     spot = try @next_spot(order, slot)
     if is_playable([order], slot) {
-      (order.last_day, @last_play(spot) is none, order.name)
+      days_left = order.permitted_days().count(date => date >= slot.start / day)
+      (days_left * order.open_hours, @last_play(spot) is none, order.name)
     } else {
       none
     }

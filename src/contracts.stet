@@ -54,6 +54,11 @@ pub fn Terms.last_released(self, day: time.Date) -> Int {
   if @is_paced { @due_within(@permitted_days_through(day)) } else { names.max_spots }
 }
 
+// The minutes in which spots may air, from the start of one of the campaign's days to its end.
+pub fn Terms.time_left(self, day: time.Date) -> Int {
+  @weekdays.count(day.day_number(), @campaign.last_day.day_number() + 1) * @hours.minutes_a_day()
+}
+
 // Whether the permitted days have room for all of the spots.
 pub fn Terms.can_fit(self) -> Bool {
   days = @permitted_days()

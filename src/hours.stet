@@ -26,6 +26,30 @@ fn Window.includes(self, minute: Minute) -> Bool {
   if @first <= @last { @first <= minute <= @last } else { minute >= @first or minute <= @last }
 }
 
+// How many of a day's minutes are in some window.
+pub fn Hours.minutes_a_day(self) -> Int {
+  var stretches = List<Window>()
+  stretches.reserve(2 * @windows.size)
+  for window in @windows {
+    if window.first <= window.last {
+      stretches.push(window)
+    } else {
+      stretches.push(Window { ..window, first: 0 })
+      stretches.push(Window { ..window, last: minutes_per_day - 1 })
+    }
+  }
+
+  stretches.sort_by(it => it.first)
+  var total = 0, first_uncounted = 0
+  for stretch in stretches {
+    if stretch.last < first_uncounted { continue }
+    total += stretch.last + 1 - max(stretch.first, first_uncounted)
+    first_uncounted = stretch.last + 1
+  }
+
+  total
+}
+
 // Reads hours such as "06:00-09:00,22:00-02:00". A whole day is "00:00-24:00".
 pub fn parse(text: Str) -> Hours? {
   var windows = List<Window>()

@@ -1,5 +1,4 @@
 // Chooses the spots for a break.
-import time
 import ./airtime { Day, LocalMinute, Span }
 import ./contracts { Terms }
 import ./lineups { Entry, Lineup }
@@ -14,8 +13,8 @@ const least_gap = 1s
 
 data Candidate { entry: Entry, urgency: Urgency }
 
-// The lowest goes first. A make-good doesn't push out a spot whose campaign ends sooner.
-data Urgency { last_day: time.Date, is_first_attempt: Bool, position: Size }
+// The lowest goes first. A make-good doesn't push out a spot whose contract has less time left.
+data Urgency { time_left: Int, is_first_attempt: Bool, position: Size }
 
 Urgency is Ordered
 
@@ -141,7 +140,7 @@ fn candidate(state: State, name: Name, span: Span, minutes: [LocalMinute], day: 
       length: terms.length,
     },
     urgency: Urgency {
-      last_day: terms.campaign.last_day,
+      time_left: terms.time_left(day.date),
       is_first_attempt: state.spot(spot).stage() is :unsent,
       position: contract.position,
     },

@@ -8,11 +8,37 @@ test "a contract's spots go out in order, one to a break, until none is left" {
   expect desk.call("c", "01T12:30") == ""
 }
 
-test "the campaign that ends soonest goes first, and then the one that was queued first" {
+test "the contract with the least time left goes first, and then the one that was queued first" {
   var desk = Desk {}
   for name in ["visa", "coke"] { desk.queue(name) }
   desk.queue("ford", last_day: 2)
   expect desk.call("a", "01T12:00", 60) == "ford/1 visa/1"
+}
+
+test "time left is the permitted days to come, times the minutes in a day's hours" {
+  var desk = in_new_york()
+  for line in [
+    "QUEUE all ford cars 30 5 2035-03-05 2035-03-05 00:00-24:00 0s",
+    "QUEUE prime coke soda 30 5 2035-03-05 2035-03-07 19:00-22:00,20:00-23:00 0s",
+    "QUEUE mon visa cards 30 5 2035-03-05 2035-03-11 12:00-23:00 0s days=mon",
+  ] {
+    expect desk.send(line) == "OK"
+  }
+
+  expect desk.call_at("05T20:00", 90) == "mon/1 prime/1 all/1"
+}
+
+test "time left counts from the whole of the day that the break starts" {
+  var desk = in_new_york()
+  for line in [
+    "QUEUE short ford cars 30 5 2035-03-01 2035-03-09 22:00-01:00 0s",
+    "QUEUE long coke soda 30 5 2035-03-07 2035-03-08 20:00-01:00 0s",
+  ] {
+    expect desk.send(line) == "OK"
+  }
+
+  expect desk.call_at("07T23:59", 120) == "short/1 long/1"  // 540 and 600 minutes
+  expect desk.call_at("08T22:00", 120) == "long/2 short/2"  // 300 and 360
 }
 
 test "the order of queuing outlasts a cancellation" {
@@ -152,11 +178,11 @@ test "of a contract's make-goods, the one that was missed earliest goes first" {
   expect desk.call("d", "01T15:00") == "ford/1"
 }
 
-test "a make-good goes before other contracts, unless they end sooner" {
+test "a make-good goes before other contracts, unless they have less time left" {
   var desk = Desk {}
-  desk.queue("coke", hours: "13:00-14:00")
+  desk.queue("coke", hours: "13:00-15:00")
   desk.queue("visa", last_day: 1, hours: "13:00-14:00")
-  desk.queue("ford")
+  desk.queue("ford", hours: "12:00-14:00")
   expect desk.call("a", "01T12:00") == "ford/1"
   expect desk.send("REPORT a ford/1 0") == "OK missed"
   expect desk.call("b", "01T13:00") == "visa/1 ford/1 coke/1"
