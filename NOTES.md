@@ -38,6 +38,9 @@
 - A spot is clipped if it's short by a second or more, and the whole spot is then owed again. A report of more than the spot's length is refused.
 - An outcome is final, even if it's wrong. A late report settles a held spot without a review, but one that disagrees with a review is refused.
 
+### Listings
+- `BEHIND` begins after the given contract's place in its order, even if that one is canceled, has ended or isn't behind. An unknown one gets `ERR missing`.
+
 ### Connections
 - A short token only draws a warning as the server starts.
 - A failed sign-in, an unknown command or a line over 1,024 bytes closes the connection. So do two silent hours, or 30 seconds before sign-in.

@@ -55,6 +55,7 @@ A request is a line of words, and the first must be `AUTH staff|playback token`.
 | playback | `REPORT break spot seconds` | Says how long a spot aired. The reply is `aired`, `clipped` or `missed`. Before the break, 0 takes the spot back, unless it's all that keeps two rivals apart |
 | both | `HELD [after-spot]` | Lists `spot break start` for spots with no report 15 minutes after their break's end |
 | both | `UNPLACED [after-spot]` | Lists `spot advertiser last-day attempts` for spots still owed after their campaign |
+| both | `BEHIND [after-contract]` | Lists `contract advertiser last-day make-goods overdue` for each contract that's falling short, and is neither canceled nor ended, by last day and then name |
 | both | `CONTRACT contract` | Counts its spots by status |
 | both | `SPOT spot` | Lists each break that it was sent to, and what came of it |
 
@@ -65,7 +66,9 @@ A request is a line of words, and the first must be `AUTH staff|playback token`.
 
 An unknown, repeated or malformed option gets `ERR bad_option`, and a contract with no permitted day, or more spots than its daily limit leaves room for, gets `ERR cannot_fit`.
 
-`HELD` and `UNPLACED` give 1,000 lines at a time. Pass the last spot to get the next page.
+In `BEHIND`, `make-goods` counts the missed or clipped spots that are waiting for a break. `overdue` counts the never-sent spots whose due day is before today, even without `pace=even`. A contract is listed if either is above 0.
+
+`HELD`, `UNPLACED` and `BEHIND` give 1,000 lines at a time. Pass the last spot or contract to get the next page.
 
 A change is on disk before its `OK`. After `ERR unconfirmed` or no reply, send the same line again, which never does anything twice.
 

@@ -66,6 +66,7 @@ fn run_days(seed: u32, has_options: Bool) {
     }
 
     audit.check_held()
+    if step % 8 == 0 { audit.check_behind() }
   }
 
   audit.check_unplaced()
@@ -352,6 +353,19 @@ fn Audit.check_unplaced(edit self) {
     .sorted_by(order => order.last_day)
   owed = ended.flat_map(order => order.spots()).filter(spot => @is_owed(spot))
   expect spots_in(@desk.send("UNPLACED")) == owed
+}
+
+fn Audit.check_behind(edit self) {
+  lines = @orders.sorted_by(order => order.last_day).filter_map(order => {
+    if @has_ended(order) or @canceled.has(order.name) { return none }
+    owed = order.spots().filter(spot => @is_owed(spot))
+    make_goods = owed.count(spot => @last_play(spot) is not none)
+    overdue = owed.count(spot => @last_play(spot) is none and order.due_day(spot) < @now / day)
+    if make_goods + overdue == 0 { return none }
+    "{order.name} a{order.advertiser} 2027-03-0{order.last_day + 1} {make_goods} {overdue}"
+  })
+
+  expect @desk.send("BEHIND") == (["OK {lines.size}"] + lines).join("\n")
 }
 
 fn Audit.status(self, order: Order, spot: Str) -> Str {

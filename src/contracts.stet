@@ -49,6 +49,12 @@ fn Terms.due_within(self, days: Int) -> Int {
   (days * @spot_count).ceil_div(@permitted_days())
 }
 
+// The highest number of a spot whose due day is before this day, whether or not it's paced.
+pub fn Terms.last_due_before(self, day: time.Date) -> Int {
+  yesterday = day.plus_days(-1) else return 0
+  @due_within(@permitted_days_through(yesterday))
+}
+
 // The highest number of a spot that may go in a break that starts on this day.
 pub fn Terms.last_released(self, day: time.Date) -> Int {
   if @is_paced { @due_within(@permitted_days_through(day)) } else { names.max_spots }

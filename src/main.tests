@@ -144,7 +144,7 @@ test "both roles can ask every query" {
   with_server(() => {
     expect send("staff", trucks) == "OK"
     for connection in ["staff", "playback"] {
-      for line in ["HELD", "UNPLACED", "CONTRACT trucks", "SPOT trucks/1"] {
+      for line in ["HELD", "UNPLACED", "BEHIND", "CONTRACT trucks", "SPOT trucks/1"] {
         expect send(connection, line).starts_with("OK ")
       }
     }

@@ -13,7 +13,12 @@ pub data Airing { break_name: Name, spot: SpotId, seconds: AiredSeconds }
 
 pub type Request = command(Command) | query(Query)
 
-pub type Query = held(after: SpotId?) | unplaced(after: SpotId?) | contract(Name) | spot(SpotId)
+pub type Query =
+  | held(after: SpotId?)
+  | unplaced(after: SpotId?)
+  | behind(after: Name?)
+  | contract(Name)
+  | spot(SpotId)
 
 pub type Command =
   | queue(contract: Name, terms: Terms)
@@ -37,6 +42,8 @@ pub fn parse(line: [u8]) -> Request {
     "REVIEW" => :command(:review(parse_airing(arguments)))
     "HELD" => :query(:held(parse_cursor(arguments)))
     "UNPLACED" => :query(:unplaced(parse_cursor(arguments)))
+    "BEHIND" if arguments.is_empty() => :query(:behind(none))
+    "BEHIND" => :query(:behind(parse_name(only_word(arguments))))
     "CONTRACT" => :query(:contract(parse_name(only_word(arguments))))
     "SPOT" => :query(:spot(parse_spot(only_word(arguments))))
     else => fail Refusal.unknown

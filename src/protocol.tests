@@ -53,6 +53,11 @@ test "a bad break or report is told which part is wrong" {
   expect refusal_of("REPORT a ford/1 {each("-1", "29.5", "3601")}") == :bad_seconds
 }
 
+test "BEHIND takes one contract at most" {
+  expect refusal_of("BEHIND a b") == :arguments
+  expect refusal_of("BEHIND a/1") == :bad_name
+}
+
 test "no line makes the parser panic" (line: List<u8>) { _ = refusal_of(line) }
 
 fn refusal_of(line: [u8]) -> Refusal? {

@@ -1,7 +1,7 @@
 // The requests that only read. Whether a spot is held or unplaced is worked out from the time, so
 // nothing has to run when a report falls due or a campaign ends.
 import zone { Zone }
-import ./names { Name, SpotId }
+import ./names { Name, SpotId, SpotNumber }
 import ./protocol { Query }
 import ./refusal { Refusal }
 import ./spots { Outcome, Spot }
@@ -16,6 +16,7 @@ pub fn run(state: State, query: Query, now: Moment) -> Text {
   match query {
     :held(after) => protocol.listing(held(state, after, now))
     :unplaced(after) => protocol.listing(unplaced(state, after, now))
+    :behind(after) => protocol.listing(behind(state, after, now))
     :contract(name) => "OK {tally(state, name, now)}"
     :spot(id) => protocol.listing(history(state, id, now))
   }
@@ -56,6 +57,38 @@ fn unplaced(state: State, after: SpotId?, now: Moment) -> List<Text> {
   }
 
   lines
+}
+
+// The open contracts that have make-goods waiting or spots overdue, in the order that they end.
+fn behind(state: State, after: Name?, now: Moment) -> List<Text> {
+  today = state.date_at(now)
+  var not_ended = state.contracts.all_by(it => it.last_day).from(today)
+  if after is some(name) {
+    contract = state.contracts.get(name) else fail Refusal.missing
+    not_ended = not_ended.after((contract.terms.campaign.last_day, name))
+  }
+
+  var lines = List<Text>()
+  for contract in take not_ended {
+    name = contract.key()
+    terms = contract.value().terms
+    make_goods = state.spots.all_by(it => it.missed_at).under(name).count()
+    overdue = count_unsent(state, name, terms.last_due_before(today))
+    if make_goods == 0 and overdue == 0 { continue }
+    lines.push("{name} {terms.advertiser} {terms.campaign.last_day} {make_goods} {overdue}")
+    if lines.size == page_size { break }
+  }
+
+  lines
+}
+
+// How many of the contract's spots up to number `last` have never been sent.
+fn count_unsent(state: State, contract: Name, last: Int) -> Size {
+  if last == 0 { return 0 }
+  state.spots
+    .all_with_key(it => it.unsent, contract)
+    .through(SpotId { contract, number: last })
+    .count()
 }
 
 // How many of a contract's spots have each status.

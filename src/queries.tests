@@ -1,4 +1,4 @@
-import ./desk { Desk }
+import ./desk { Desk, in_new_york, new_york_time }
 
 test "the spots that a break's reports leave out are listed once they're overdue" {
   var desk = Desk { state: State { zone_name: "America/New_York" } }
@@ -71,6 +71,45 @@ test "unplaced spots come in pages, in the order that their campaigns ended" {
     == "OK 2\nford/1001 ford 2027-03-01 0\ncoke/1 coke 2027-03-02 0"
   expect desk.send("UNPLACED visa/1") == "OK 0"
   expect desk.send("UNPLACED fiat/1") == "ERR missing"
+}
+
+test "a contract is behind while it has make-goods waiting or spots overdue" {
+  var desk = in_new_york()
+  expect desk.send("QUEUE a ford cars 30 10 2035-03-05 2035-03-09 00:00-24:00 0s") == "OK"
+  expect desk.send("QUEUE b coke soda 30 2 2035-03-07 2035-03-08 00:00-24:00 0s pace=even") == "OK"
+  expect desk.call_at("05T10:00") == "a/1"
+  desk.now = new_york_time("05T10:05")
+  expect desk.send("BEHIND") == "OK 0"
+  expect desk.send("REPORT 05t1000 a/1 0") == "OK missed"
+  expect desk.send("BEHIND") == "OK 1\na ford 2035-03-09 1 0"
+
+  desk.now = new_york_time("07T23:59")
+  expect desk.send("BEHIND") == "OK 1\na ford 2035-03-09 1 3"
+  desk.now = new_york_time("08T00:00")
+  expect desk.send("BEHIND") == "OK 2\nb coke 2035-03-08 0 1\na ford 2035-03-09 1 5"
+  expect desk.send("BEHIND b") == "OK 1\na ford 2035-03-09 1 5"
+  expect desk.send("BEHIND z") == "ERR missing"
+
+  desk.now = new_york_time("09T00:00")
+  expect desk.send("BEHIND") == "OK 1\na ford 2035-03-09 1 7"
+  expect desk.send("CANCEL a") == "OK"
+  expect desk.send("BEHIND") == "OK 0"
+}
+
+test "contracts that are behind come in pages, after any contract's place" {
+  var desk = Desk {}
+  desk.queue("ended", last_day: 1)
+  desk.queue("ended-later", last_day: 2)
+  for i in 1_000..=2_002 { desk.queue("c{i}") }
+  expect desk.send("CANCEL c2001") == "OK"
+
+  desk.set_time("03T00:00")
+  page = desk.send("BEHIND")
+  expect page.starts_with("OK 1000\nc1000 c1000 2027-03-07 0 1\n")
+  expect page.ends_with("\nc1999 c1999 2027-03-07 0 1")
+  expect desk.send("BEHIND ended") == page
+  expect desk.send("BEHIND c1999") == "OK 2\nc2000 c2000 2027-03-07 0 1\nc2002 c2002 2027-03-07 0 1"
+  expect desk.send("BEHIND c2001") == "OK 1\nc2002 c2002 2027-03-07 0 1"
 }
 
 test "a contract's tally accounts for each of its spots" {
