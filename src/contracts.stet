@@ -33,31 +33,51 @@ fn Campaign.includes(self, day: time.Date) -> Bool { day >= @first_day and not @
 fn Terms.permitted_days(self) -> Int { @permitted_days_through(@campaign.last_day) }
 
 fn Terms.permitted_days_through(self, day: time.Date) -> Int {
+  claim result == @tally_through(day.day_number())
+
   end = min(day.day_number(), @campaign.last_day.day_number()) + 1
   @weekdays.count(@campaign.first_day.day_number(), end)
 }
 
-// How many spots have their due days among the first few permitted days.
-fn Terms.due_within(self, days: Int) -> Int {
-  // Spot n is due on permitted day number 1 + (n - 1) * D / C.
-  claim every n in 1..=@spot_count {
-    if @permitted_days() > 0 {
-      (n <= result) == (1 + (n - 1) * @permitted_days() / @spot_count <= days)
-    }
-  }
+// The permitted days up to the day with this number, counted one by one.
+spec fn Terms.tally_through(self, day: Int) -> Int {
+  @weekdays.tally(@campaign.first_day.day_number(), min(day, @campaign.last_day.day_number()) + 1)
+}
 
-  (days * @spot_count).ceil_div(@permitted_days())
+// With C spots and D permitted days, spot n is due on permitted day number 1 + (n - 1) * D / C.
+pub spec fn Terms.is_due(self, number: Int, day: time.Date) -> Bool {
+  opaque
+  days = @tally_through(@campaign.last_day.day_number())
+  1 + (number - 1) * days / @spot_count <= @tally_through(day.day_number())
+}
+
+// The highest number of a spot whose due day is this day or an earlier one.
+fn Terms.last_due(self, day: time.Date) -> Int {
+  claim every number: SpotNumber { (number <= result) == @is_due(number, day) }
+
+  days_so_far = @permitted_days_through(day)
+  if days_so_far == 0 { return 0 }
+  (days_so_far * @spot_count).ceil_div(@permitted_days())
 }
 
 // The highest number of a spot whose due day is before this day, whether or not it's paced.
 pub fn Terms.last_due_before(self, day: time.Date) -> Int {
   yesterday = day.plus_days(-1) else return 0
-  @due_within(@permitted_days_through(yesterday))
+  @last_due(yesterday)
 }
 
 // The highest number of a spot that may go in a break that starts on this day.
 pub fn Terms.last_released(self, day: time.Date) -> Int {
-  if @is_paced { @due_within(@permitted_days_through(day)) } else { names.max_spots }
+  claim every number: SpotNumber {
+    (number <= result) == (not @is_paced or @is_due(number, day))
+  }
+
+  // Pacing never strands a spot. Once no later day is permitted, all of them have been released.
+  claim if @can_fit() and @permitted_days_through(day) == @permitted_days() {
+    result >= @spot_count
+  }
+
+  if @is_paced { @last_due(day) } else { names.max_spots }
 }
 
 // The minutes in which spots may air, from the start of one of the campaign's days to its end.

@@ -67,13 +67,14 @@ pub fn first_missed(state: State, contract: Name, last: Int) -> SpotId? {
   }
 
   own: store.Prefix<(Name, Moment)> = contract
-  prove every at: Moment { own.covers((contract, at)) }
+  prove every name: Name, at: Moment { own.covers((name, at)) == (name == contract) }
 
   earliest = try state.spots.all_by(it => it.missed_at).under(own).limit(1).keys().first()
   if earliest.number <= last { return earliest }
 
   // It was taken back from a later day's break, which is rare enough to look through the rest.
-  state.spots.all_by(it => it.missed_at).under(own).keys().first_where(id => id.number <= last)
+  missed = state.spots.all_by(it => it.missed_at).under(own).keys()
+  missed.first_where(id => id.number <= last)
 }
 
 // The spot is known to have aired for less than its length in the last break that it was sent to.
@@ -154,10 +155,22 @@ pub fn attempts_on(state: State, contract: Name, day: Day) -> Set<Attempt> {
     result.has(attempt) == (attempt.spot.contract == contract and counts_on(state, attempt, day))
   }
 
+  rows = spots_on_air(state, contract, day.start, day.end)
+
   // A spot is found once for each of its attempts, so a list would have some of them twice.
   var attempts = Set<Attempt>()
-  for (id, spot) in spots_on_air(state, contract, day.start, day.end) {
+  for done, (id, spot) in rows {
+    invariant every it: Attempt {
+      attempts.has(it) == (rows[..done].any(row => row.0 == it.spot) and counts_on(state, it, day))
+    }
+
     for index, placement in spot.placements {
+      invariant every it: Attempt {
+        attempts.has(it)
+          == ((rows[..done].any(row => row.0 == it.spot) or (it.spot == id and it.index < index))
+            and counts_on(state, it, day))
+      }
+
       if placement.may_have_aired() and day.start <= placement.span.start < day.end {
         attempts.add(Attempt { spot: id, index })
       }
@@ -168,7 +181,7 @@ pub fn attempts_on(state: State, contract: Name, day: Day) -> Set<Attempt> {
 }
 
 // The attempt's break starts on this day, and it isn't known to have been wholly missed.
-spec fn counts_on(state: State, attempt: Attempt, day: Day) -> Bool {
+pub spec fn counts_on(state: State, attempt: Attempt, day: Day) -> Bool {
   placement = state.spots.row(attempt.spot)?.placements.get(attempt.index) else return false
   placement.outcome?.seconds != 0 and day.start <= placement.span.start < day.end
 }

@@ -2,7 +2,7 @@
 import ./airtime { Day, LocalMinute, Span }
 import ./contracts { Terms }
 import ./lineups { Entry, Lineup }
-import ./lookups { fell_short, is_open, is_unsent }
+import ./lookups { Attempt, counts_on, fell_short, is_open, is_unsent }
 import ./names { Name, SpotId, SpotNumber }
 import ./state { Break, State }
 
@@ -70,16 +70,16 @@ pub spec fn honors_contracts(state: State, span: Span, entries: [Entry]) -> Bool
 spec fn may_go(state: State, span: Span, entry: Entry) -> Bool {
   name = entry.spot.contract
   terms = state.contracts.row(name)?.terms else return false
-  is_open(state, name, state.date_at(span.start))
+  day = span.day(state.zone())
+  is_open(state, name, day.date)
     and is_free(state, entry.spot)
     and entry.advertiser == terms.advertiser
     and entry.category == terms.category
     and entry.length == terms.length
     and terms.permit(span.local_minutes(state.zone()))
     and is_spaced(state, name, terms.spacing, span)
-    and entry.spot.number <= terms.last_released(state.date_at(span.start))
-    and (terms.daily_limit is not some(limit)
-      or lookups.attempts_on(state, name, span.day(state.zone())).size + 1 <= limit)
+    and (not terms.is_paced or terms.is_due(entry.spot.number, day.date))
+    and (terms.daily_limit is not some(limit) or not has_attempts(state, name, day, limit))
 }
 
 // The spot is owed, and no list is waiting to play it.
@@ -103,12 +103,21 @@ spec fn is_spaced(state: State, contract: Name, spacing: Duration, span: Span) -
   }
 }
 
+// The contract has this many different attempts on the day, or more.
+spec fn has_attempts(state: State, contract: Name, day: Day, count: Int) -> Bool {
+  any attempts: List<Attempt> {
+    attempts.size >= count
+      and attempts.all_distinct(it => it)
+      and every it in attempts { it.spot.contract == contract and counts_on(state, it, day) }
+  }
+}
+
 // A contract offers a break one spot at most.
 fn candidate(state: State, name: Name, span: Span, minutes: [LocalMinute], day: Day) -> Candidate? {
   claim if result is some(offered) { offered.entry.spot.contract == name }
   claim if minutes == span.local_minutes(state.zone())
       and day == span.day(state.zone())
-      and is_open(state, name, state.date_at(span.start))
+      and is_open(state, name, day.date)
       and result is some(offered) {
     may_go(state, span, offered.entry)
   }
@@ -125,12 +134,15 @@ fn candidate(state: State, name: Name, span: Span, minutes: [LocalMinute], day: 
   contract = state.contract(name)
   terms = contract.terms
   if not terms.permit(minutes) { return none }
-  number = try next_spot(state, name, terms.last_released(day.date))
+  last = terms.last_released(day.date)
+  prove every id: SpotId {
+    (id.number <= last) == (not terms.is_paced or terms.is_due(id.number, day.date))
+  }
+
+  number = try next_spot(state, name, last)
   spot = SpotId { contract: name, number }
   if not keeps_spacing(state, name, terms, span) { return none }
-  if terms.daily_limit is some(limit) and lookups.attempts_on(state, name, day).size >= limit {
-    return none
-  }
+  if terms.daily_limit is some(limit) and is_day_full(state, name, day, limit) { return none }
 
   Candidate {
     entry: Entry {
@@ -172,6 +184,24 @@ fn keeps_spacing(state: State, contract: Name, terms: Terms, span: Span) -> Bool
   lookups.spots_on_air(state, contract, first, last).all(((_, spot)) => {
     terms.keep_spacing(span, spot.placements.filter(it => it.may_have_aired()).map(it => it.span))
   })
+}
+
+fn is_day_full(state: State, contract: Name, day: Day, limit: Int) -> Bool {
+  claim result == has_attempts(state, contract, day, limit)
+
+  attempts = lookups.attempts_on(state, contract, day)
+  spec found = attempts.keys()
+  prove found.size == attempts.size and found.all_distinct(it => it)
+  prove every it in found { it.spot.contract == contract and counts_on(state, it, day) }
+  prove every others: List<Attempt> {
+    if others.all_distinct(it => it) and every it in others { found.has(it) } {
+      others.size <= found.size
+    }
+  } by {
+    pigeonhole(others, it => it, found)
+  }
+
+  attempts.size >= limit
 }
 
 // Two lists that overlap or touch would play as one, with nothing to keep rivals apart.
