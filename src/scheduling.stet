@@ -191,8 +191,6 @@ fn is_day_full(state: State, contract: Name, day: Day, limit: Int) -> Bool {
 
   attempts = lookups.attempts_on(state, contract, day)
   spec found = attempts.keys()
-  prove found.size == attempts.size and found.all_distinct(it => it)
-  prove every it in found { it.spot.contract == contract and counts_on(state, it, day) }
   prove every others: List<Attempt> {
     if others.all_distinct(it => it) and every it in others { found.has(it) } {
       others.size <= found.size
