@@ -19,8 +19,8 @@ def command(zone):
 
 
 @contextlib.contextmanager
-def server():
-    process = subprocess.Popen(command("America/New_York"), stdout=subprocess.PIPE)
+def server(*flags):
+    process = subprocess.Popen([*command("America/New_York"), *flags], stdout=subprocess.PIPE)
     try:
         assert process.stdout.readline().startswith(b"listening on")
         yield
@@ -109,6 +109,29 @@ def check_hardest_break():
         assert Client("playback").listing(call) == spots
 
 
+def check_longest_campaigns():
+    """These have every option, and 10,000 years. Each has one spot overdue, and one due later."""
+    hours = ",".join(f"{hour:02}:00-{hour + 1:02}:00" for hour in range(24))
+    terms = f"1 2 0000-01-01 9999-12-31 {hours} 0s days=mon,tue,thu,fri,sat,sun daily=1 pace=even"
+    names = [f"c{number:04}" for number in range(10_000)]
+
+    with server("--data", "longest"):
+        queue_together([f"QUEUE {name} {name} {name} {terms}" for name in names])
+        staff, playback = Client("staff"), Client("playback")
+        with timed("listing 10,000 contracts that are behind"):
+            behind = staff.listing("BEHIND")
+            for _ in range(10):
+                behind += staff.listing(f"BEHIND {behind[-1][0]}")
+        assert behind == [[name, name, "9999-12-31", "0", "1"] for name in names]
+
+        assert playback.listing("BREAK wednesday 9999-12-29T12:00:00Z 3600") == []
+        with timed("filling two breaks from them"):
+            spots = playback.listing("BREAK a 9999-12-30T12:00:00Z 3600")
+            spots += playback.listing("BREAK b 9999-12-30T14:00:00Z 3600")
+        assert len({spot[0] for spot in spots if spot[0].endswith("/1")}) == 200
+
+
 check_zone_is_kept()
 check_largest_contract()
 check_hardest_break()
+check_longest_campaigns()
