@@ -6,7 +6,7 @@ A TCP server for one channel's traffic department. Staff queue contracts for com
     export STAFF_TOKENS=ann:change-this-staff-token PLAYBACK_TOKENS=deck:change-this-playback-token
     tmp/main --listen 127.0.0.1:7400 --zone America/New_York --data data
 
-Each variable holds `name:token` pairs, separated by commas. Use a private network, since nothing is encrypted, and random tokens, since guesses from there aren't slowed down. Contracts' dates and hours are in the `--zone`, which can't change once there's a contract. All history is kept, in memory as well as in the data folder.
+Each variable holds `name:token` pairs, separated by commas. Use a private network, since nothing is encrypted, and random tokens, since guesses from there aren't slowed down. Contracts' dates and hours are in the `--zone`, which can't change once there's a contract. All history is kept, in memory as well as in the data folder. Data from before `QUEUE` had options opens as it is, but back it up first if you may return to such a build, which refuses contracts that this one has saved.
 
 Staff queue three contracts:
 
@@ -79,7 +79,8 @@ The proofs take the store, time zone and token libraries at their word, and say 
 
 Of everything that's saved, by today's commands or by one that's added later:
 - A break's list never runs over its length, never has competing advertisers side by side, and never changes.
-- Each spot in a new list has its contract's length, advertiser and category, and that contract isn't canceled and has no other spot in the list. Each local minute of the break is within the contract's dates and hours, and the break keeps its spacing from every saved attempt that may have aired or may yet. Reading the terms and times from a request is only tested.
+- Each spot in a new list has its contract's length, advertiser and category, and that contract isn't canceled and has no other spot in the list. Each local minute of the break is within the contract's permitted days and hours, and the break keeps its spacing from every saved attempt that may have aired or may yet. Reading the terms and times from a request is only tested.
+- A new list never takes a contract over its daily limit, counting every saved attempt that may have aired or may yet, and never has a paced spot before its due day. A day runs from its first instant to the next day's, as the time zone library gives them.
 - A spot is only sent if it's new, or was already known to have fallen short. So one that's unreported, or on record as aired in full, never goes to another break.
 - A list is only made before its break starts. So a make-good's break is later than any that had started when it was chosen.
 - A new break is at least a second away from the spots in every saved list, apart from those that were wholly missed.
@@ -87,7 +88,8 @@ Of everything that's saved, by today's commands or by one that's added later:
 - A new contract has all of its spots, and no spot is added in any other way. No spot or attempt is ever removed, and a recorded outcome, a contract's terms and its time zone never change. A cancellation is final, and can't come after the campaign.
 
 Of today's commands:
-- No saved spot that could go in a new break is passed over, unless the list has another spot of its contract, or there's nowhere to add it to the finished list. An unsent spot never goes instead of its contract's make-good. Which spots win when a break is full is only tested.
+- No saved spot that all of its terms allow in a new break is passed over, unless the list has another spot of its contract, or there's nowhere to add it to the finished list. An unsent spot never goes instead of a make-good of its contract that's allowed too. Which spots win when a break is full is only tested.
+- Pacing holds back none of a contract's spots on its last permitted day.
 - Unless it can't be saved, a well-formed call for a new break is refused exactly when the break has started, or is less than a second from a saved one whose spots may be on the air.
 - Playback's reply is made from the saved list, and a list is only given again while none of its spots has an outcome. The reply's text is only tested.
 - A report or review that's confirmed is on record, and changes no other spot.
@@ -95,11 +97,11 @@ Of today's commands:
 - A caller gets a role only if a token is accepted for that role. Only staff can review, and only playback can report. A command is confirmed only after the store says that it's saved.
 
 ## What's checked as it runs
-The proved rules on histories, sending, contracts, and when lists are made and that they're fixed are also checked at each save (`State.rules`), and a change that breaks one saves nothing. The checks of hours, spacing and the gap between breaks aren't repeated there.
+The proved rules on histories, sending, contracts, and when lists are made and that they're fixed are also checked at each save (`State.rules`), and a change that breaks one saves nothing. The checks of days, hours, spacing, daily limits, pace and the gap between breaks aren't repeated there.
 
 Each save is also checked for leaving rivals side by side among the spots that remain in a break that hasn't started. It's proved that no command fails that check, and the check itself is tested.
 
 A few facts that span tables are assumed by the proofs and checked where they're used, such as that each spot in an old list has an attempt in that break, and aired for no more than its length.
 
 ## What's only tested
-Everything else, including the parser, the order of urgency, the listings and tallies, which clock and zone the server goes by, the limits, clients that act at once, and that confirmed changes survive crashes and disk faults. So it's proved that an owed spot stays saved, and only tested that `UNPLACED` lists it. src/audit.tests checks the scheduling rules over random days of traffic, and test/run.py runs the built server with the largest contract and the hardest break.
+Everything else, including the parser, which contracts can't fit, the order of urgency, the listings and tallies, which clock and zone the server goes by, the limits, clients that act at once, and that confirmed changes survive crashes and disk faults. So it's proved that an owed spot stays saved, and only tested that `UNPLACED` lists it. src/audit.tests checks the scheduling rules over random days of traffic, and test/run.py runs the built server with the largest contract, the hardest break and the longest campaigns.
