@@ -1,8 +1,7 @@
 # Notes
 
 ## Open questions
-- **Is naming all seven weekdays a change from naming none?** It's taken as the same terms, as `60m` is the same spacing as `1h`. So repeating a QUEUE that way is `OK`.
-- **Should `cannot_fit` count only the days that are left?** It counts all of a contract's permitted days, even those before it was queued, and doesn't look at its hours or spacing. So a contract that's queued late can be accepted with more spots than can still air. Due days count from its first date too, so it starts out in `BEHIND`.
+- **May a move take a spot outside its contract's terms?** The ticket's five checks would let it, but rules 3 and 4 don't. So a move that passes all five gets `ERR outside_terms` if any spot in the list would break its dates, weekdays, hours, spacing, daily limit or pace, even if its contract is canceled. Playback then has to take the spots back and call for a new break, as when a game pushes a break past the end of a contract's hours.
 
 ## Rules that must always hold
 1. A break never runs over its length.
@@ -10,8 +9,9 @@
 3. Every spot, make-good or not, goes out within its contract's dates and hours, and keeps its spacing.
 4. No spot, make-good or not, goes out on a day that isn't permitted, over its daily limit or, if paced, before its due day.
 5. A spot with no airing report is never replaced until someone has reviewed it, and one that aired in full is never sent again.
-6. A spot that all of its terms allow is never passed over while the list has a place for it. So a missed or clipped spot goes into a later break if there's such a one.
+6. A spot that all of its terms allow is never passed over while a list that's being made has a place for it. So a missed or clipped spot goes into a later break if there's such a one.
 7. No spot is lost. One that its terms hold back is waiting until its campaign ends, and one that's still owed then is listed as unplaced. Whatever the server has confirmed survives a crash.
+8. A move never adds an attempt to a spot, or changes a list's spots or their order. Sending a confirmed move again changes nothing.
 
 ## Other rules
 ### Contracts
@@ -21,6 +21,8 @@
 - Clipped, held and not yet reported attempts count toward the spacing and the daily limit, as aired ones do, and wholly missed ones don't. An attempt counts on the day that its break starts.
 - Spots go out as early as their terms allow. A late spot stays due, so a paced campaign catches up.
 - A QUEUE is refused for a bad word first, then with `cannot_fit`, and only then with `exists` or `ended`. Its options and weekdays can be repeated in any order, but not changed. Contracts that were saved before there were options have none.
+- Naming all seven weekdays is the same as naming none, as `60m` is the same spacing as `1h`.
+- `cannot_fit` counts all of a contract's permitted days, even past ones, and doesn't look at its hours or spacing. So a contract that's queued late can be accepted with more spots than can still air. Due days count from its first date too, so it starts out in `BEHIND`.
 - A canceled contract's spots aren't listed as unplaced. Those already sent still need reports, and its name can't be used again. A contract can't be queued or canceled after its campaign.
 
 ### Breaks
@@ -30,7 +32,14 @@
 - A break has at most one spot of each contract, and a contract's make-goods go before its unsent spots. The one that was missed earliest goes first. A spot that isn't due yet never holds up one that is.
 - A break is refused if it overlaps another that has spots, or is less than a second from it. Once all of those have outcomes, the time after the last that aired is free again.
 - Calling for a break again gives the same list, until one of its spots has an outcome. Then it's refused.
-- If a break moves after its list was sent, playback has to report each spot as missed, and call for a new break. The server can't tell if a list is played at another time.
+- The server can't tell if a list is played at another time than its break's.
+
+### Moves
+- A moved break keeps its list, even a spot whose contract has been canceled, and gains none that its new time would allow. Its old time is free, and isn't kept in any history.
+- A move is refused with `missing`, and then with `reported` if any spot has an outcome. Next, one to the start that the break already has gives the list, even after that time. Any other is refused with `started` if either start has passed, then with `overlap`, and last with `outside_terms`.
+- A start hasn't passed at that very instant, as for BREAK.
+- A break's own old time doesn't count toward an overlap, a spacing or a daily limit.
+- The last move to arrive wins. So an earlier MOVE that's sent again after a later one is a new move, back to its time.
 
 ### Reports
 - Before a break starts, playback can only report 0 seconds, which takes the spot back. It can then go in any break that hasn't started, even one before the break that it was taken from. A whole list can always be taken back in playing order.
