@@ -84,6 +84,25 @@ pub fn Spot.send(edit self, break_name: Name, span: Span) {
   @placements.push(Placement { break_name, span })
 }
 
+// Gives the attempt that's still to come a new time.
+pub fn Spot.move_to(edit self, span: Span, now: Moment) {
+  require @stage() is :unreported(present) and present.start >= now
+
+  claim @is_moved(old self, span)
+
+  @placements[@placements.size - 1].span = span
+}
+
+// Whether this is the earlier spot, changed only in the time of an attempt that has no outcome.
+pub fn Spot.is_moved(self, earlier: Spot, span: Span) -> Bool {
+  latest = earlier.placements.last() else return false
+  @length == earlier.length
+    and @placements.size == earlier.placements.size
+    and latest.outcome is none
+    and @placements.last() == Placement { ..latest, span }
+    and every i in 0..@placements.size - 1 { @placements[i] == earlier.placements[i] }
+}
+
 // Records how much of the spot aired in a break. Saying the same again changes nothing.
 pub fn Spot.settle(edit self, break_name: Name, outcome: Outcome, now: Moment) {
   claim @placements.size == old @placements.size and @continues(old self)

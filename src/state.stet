@@ -121,9 +121,18 @@ pub State is saved_state.Stored {
       tx.keeps_rule("a cancellation is final, and can't hide unplaced spots", cancels_are_in_time)
     proved require kept_cancels
 
-    lists_are_fixed = after.breaks.all_old_rows(before.breaks, _ => false)
+    lists_are_fixed = after.breaks.all_changes(
+      before.breaks,
+      (_, earlier, later) => earlier is none or earlier?.lineup == later?.lineup,
+    )
     kept_lists = tx.keeps_rule("a list that's been sent never changes", lists_are_fixed)
     proved require kept_lists
+
+    moves_are_in_time = after.breaks.all_old_rows(before.breaks, was => was.span.start >= tx.now)
+    kept_in_time = tx.keeps_rule("a break only moves before it starts", moves_are_in_time)
+    proved require kept_in_time
+
+    // The rules on a new list, from here on, bind one at a new time too.
 
     // So a spot that's missed on the air can only be made good in a later break.
     lists_are_ahead = after.breaks.all_changes(
@@ -134,15 +143,19 @@ pub State is saved_state.Stored {
     proved require kept_ahead
 
     // A new list is judged against those already saved, so two at once could clash unseen.
-    lists_come_singly = after.breaks.size() <= before.breaks.size() + 1
+    lists_come_singly = after.breaks.all_changes(before.breaks, (name, _, _) => {
+      after.breaks.all_changes(before.breaks, (other, _, _) => other == name)
+    })
+
     kept_singly = tx.keeps_rule("lists are made one at a time", lists_come_singly)
     proved require kept_singly
 
-    histories_are_kept = after.spots.all_changes(
-      before.spots,
-      (_, earlier, later) => earlier is not some(was)
-        or (later is some(spot) and spot.continues(was)),
-    )
+    histories_are_kept = after.spots.all_changes(before.spots, (id, earlier, later) => {
+      was = earlier else return true
+      spot = later else return false
+      spot.continues(was) or moves_with_its_break(before, after, id, was, spot, tx.now)
+    })
+
     kept_histories = tx.keeps_rule("a spot and its history are never lost", histories_are_kept)
     proved require kept_histories
 
@@ -169,7 +182,7 @@ pub State is saved_state.Stored {
     rivals_stay_apart = after.spots.all_changes(before.spots, (_, earlier, later) => {
       latest = earlier?.placements.last() else return true
       latest.outcome is not none
-        or later == earlier
+        or later?.stage() is some(:unreported(_))
         or not brings_rivals_together(before, after, latest.break_name, tx.now)
     })
 
@@ -206,6 +219,24 @@ fn is_sent_in_new_list(before: State, after: State, id: SpotId, was: Spot, spot:
     and was.needs_a_break()
     and not before.breaks.has(latest.break_name)
     and sent.lineup.entries.any(it => it.spot == id)
+}
+
+// An attempt that's still to come has only followed the list that it's in to a new time.
+fn moves_with_its_break(
+  before: State,
+  after: State,
+  id: SpotId,
+  was: Spot,
+  spot: Spot,
+  now: Moment,
+) -> Bool {
+  latest = was.placements.last() else return false
+  sent = before.breaks.get(latest.break_name) else return false
+  moved = after.breaks.get(latest.break_name) else return false
+  latest.span.start >= now
+    and moved.span != sent.span
+    and moved.lineup.entries.any(it => it.spot == id)
+    and spot.is_moved(was, moved.span)
 }
 
 // Whether a change leaves rivals side by side in a break that's still to come. Once it has

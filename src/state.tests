@@ -189,3 +189,77 @@ test "a contract can't be canceled after its campaign, or brought back" {
   expect canceled.send("CANCEL ford") == "OK"
   expect canceled.broken_rule(state => set_canceled(edit state, false)) == cancel_rule
 }
+
+// ## Moves
+
+const moved_span = Span { ..later_span, length: 120 }
+
+// ford's spot is in the break "a" at noon, which is still to come. The break "empty" has none.
+fn desk_before_break() -> Desk {
+  var desk = Desk {}
+  desk.queue("ford")
+  expect desk.call("a", "01T12:00") == "ford/1"
+  expect desk.call("empty", "01T13:00") == ""
+  desk
+}
+
+fn move_list(edit state: State, name: Name, span: Span = moved_span) {
+  _ = state.breaks.update(name, it => { it = Break { span, lineup: it.lineup } })
+}
+
+fn move_ford(edit state: State, span: Span = moved_span) {
+  _ = state.spots.update(ford, spot => spot.move_to(span, Moment.epoch()))
+}
+
+test "a break and its spots only move together" {
+  desk = desk_before_break()
+  expect desk.broken_rule(state => {
+    move_list(edit state, "a")
+    move_ford(edit state)
+  }) == "none"
+
+  expect desk.broken_rule(state => move_list(edit state, "a")) == list_rule
+  expect desk.broken_rule(state => move_ford(edit state)) == history_rule
+  expect desk.broken_rule(state => {
+    move_list(edit state, "a")
+    move_ford(edit state, Span { ..moved_span, start: moved_span.start + 1s })
+  }) == history_rule
+}
+
+test "a break can't be saved with other spots or another length" {
+  desk = desk_before_break()
+  (length, entries) = each((120, 0), (90, 1))
+  expect desk.broken_rule(state => {
+    sent = state.breaks.get("a") else panic("it has been called for")
+    lineup = lineups.fill(length, sent.lineup.entries[..entries])
+    state.breaks.put("a", Break { span: Span { ..moved_span, length }, lineup })
+  }) == "a list that's been sent never changes"
+}
+
+test "a break can't be moved from the past, or into it" {
+  var desk = desk_before_break()
+  desk.set_time("01T13:01")
+  expect desk.broken_rule(state => move_list(edit state, "empty"))
+    == "a break only moves before it starts"
+
+  desk.set_time("01T12:59")
+  past = Span { ..moved_span, start: desk.now - 1s }
+  expect desk.broken_rule(state => move_list(edit state, "empty", past))
+    == "a list is only made before its break starts"
+}
+
+test "a break can't be moved once a spot has been taken back" {
+  var desk = desk_before_break()
+  expect desk.send("REPORT a ford/1 0") == "OK missed"
+  expect desk.broken_rule(state => move_list(edit state, "a")) == list_rule
+}
+
+test "one change can't move a break, and move or make another" {
+  desk = desk_before_break()
+  makes_a_list = each(true, false)
+  expect desk.broken_rule(state => {
+    move_list(edit state, "a")
+    move_ford(edit state)
+    if makes_a_list { save_list(edit state, []) } else { move_list(edit state, "empty") }
+  }) == "lists are made one at a time"
+}
