@@ -53,10 +53,11 @@ pub fn Caller.may_ask(self, request: Request) -> Bool {
   // Only staff can release a held spot by a review, and they can't pose as playback.
   claim if request is :command(:review(_)) { result == (@role == :staff) }
   claim if request is :command(:report(_)) { result == (@role == :playback) }
+  claim if request is :command(:move_break(_, _)) { result == (@role == :playback) }
 
   match request {
     :query(_) => true
     :command(:queue(_, _) | :cancel(_) | :review(_)) => @role is :staff
-    :command(:call_break(_, _) | :report(_)) => @role is :playback
+    :command(:call_break(_, _) | :move_break(_, _) | :report(_)) => @role is :playback
   }
 }

@@ -16,16 +16,23 @@ const max_open_contracts = 10_000
 // Returns the reply.
 pub fn run(edit state: State, command: Command, caller: Str, now: Moment) -> Text {
   // Playback is sent the saved list.
-  claim if succeeds and command is :call_break(name, _) {
+  claim if succeeds and command is :call_break(name, _) | :move_break(name, _) {
     state.breaks.row(name) is some(saved) and result == list_reply(saved.lineup)
   }
 
   // Only playback's report, or a review once it's held, settles a spot that's waiting for either.
+  // A move only changes its time, and never once it's held.
   claim every id: SpotId {
     if succeeds and (old state).spots.row(id) is some(was) and is_unreported(was) {
       state.spots.row(id) == was
         or (command is :report(airing) and airing.spot == id)
         or (command is :review(airing) and airing.spot == id and was.is_held(now))
+        or (command is :move_break(name, _)
+          and not was.is_held(now)
+          and is_waiting_on(state, id, name)
+          and state.breaks.row(name) is some(moved)
+          and state.spots.row(id) is some(spot)
+          and spot.is_moved(was, moved.span))
     }
   }
 
@@ -46,6 +53,7 @@ pub fn run(edit state: State, command: Command, caller: Str, now: Moment) -> Tex
       "OK"
     }
     :call_break(name, span) => list_reply(call_break(edit state, name, span, now))
+    :move_break(name, start) => list_reply(move_break(edit state, name, start, now))
     :report(airing) => settle(edit state, airing, :playback, now)
     :review(airing) => settle(edit state, airing, :reviewer(caller), now)
   }
@@ -134,7 +142,8 @@ fn call_break(edit state: State, name: Name, span: Span, now: Moment) -> Lineup 
 
   // A new break gets the plan's list, and just that list's spots are recorded as sent to it.
   claim if not (old state).breaks.has(name) {
-    succeeds == (span.start >= now and not scheduling.runs_into_another_break(old state, span))
+    succeeds
+      == (span.start >= now and not scheduling.runs_into_another_break(old state, span, none))
   }
 
   claim if succeeds and not (old state).breaks.has(name) {
@@ -150,22 +159,23 @@ fn call_break(edit state: State, name: Name, span: Span, now: Moment) -> Lineup 
 
   if state.breaks.get(name) is some(sent) {
     if sent.span != span { fail Refusal.exists }
-
-    // Its spots may have gone to other breaks since, and would air twice.
-    if sent.lineup.entries.any(it => state.placement(name, it.spot).outcome is not none) {
-      fail Refusal.reported
-    }
-
+    if has_outcomes(state, name, sent.lineup) { fail Refusal.reported }
     return sent.lineup
   }
 
   if span.start < now { fail Refusal.started }
-  if scheduling.runs_into_another_break(state, span) { fail Refusal.overlap }
+  if scheduling.runs_into_another_break(state, span, none) { fail Refusal.overlap }
 
   lineup = scheduling.plan(state, span)
   send_spots(edit state.spots, lineup.entries, name, span)
   state.breaks.insert(name, Break { span, lineup })
   lineup
+}
+
+// Such a list's spots may have gone to other breaks since, and would air twice if it were given
+// out.
+fn has_outcomes(state: State, name: Name, lineup: Lineup) -> Bool {
+  lineup.entries.any(it => state.placement(name, it.spot).outcome is not none)
 }
 
 // The spot's latest attempt is in this break, and has no outcome.
@@ -206,6 +216,31 @@ spec fn are_sent(
     } else {
       identical(after.row(id), before.row(id))
     }
+  }
+}
+
+fn move_break(edit state: State, name: Name, start: Moment, now: Moment) -> Lineup {
+  sent = state.breaks.get(name) else fail Refusal.missing
+  if has_outcomes(state, name, sent.lineup) { fail Refusal.reported }
+  if start == sent.span.start { return sent.lineup }
+  if sent.span.start < now or start < now { fail Refusal.started }
+
+  span = Span { ..sent.span, start }
+  if scheduling.runs_into_another_break(state, span, name) { fail Refusal.overlap }
+  if not scheduling.terms_allow_move(state, name, sent.lineup.entries, span) {
+    fail Refusal.outside_terms
+  }
+
+  move_spots(edit state.spots, sent.lineup.entries, span, now)
+  state.breaks.put(name, Break { span, lineup: sent.lineup })
+  sent.lineup
+}
+
+fn move_spots(edit spots: SpotTable, entries: [Entry], span: Span, now: Moment) {
+  for entry in entries {
+    var spot = spots.get(entry.spot) else panic("a spot is never removed")
+    spot.move_to(span, now)
+    spots.put(entry.spot, spot)
   }
 }
 

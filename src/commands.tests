@@ -281,3 +281,99 @@ test "a contract can't be canceled after its campaign" {
   desk.now -= 1s
   expect desk.send("CANCEL ford") == "OK"
 }
+
+// ## Moves
+
+const list_x = "OK 2\na/1 30 ford cars\nb/1 15 coke soda"
+
+// Takes a time such as "20:10:00".
+fn on_monday(clock: Str) -> Text { "2035-03-05T{clock}-05:00" }
+
+// It's 09:00, and the break x is at 20:00.
+fn with_break_x() -> Desk {
+  var desk = in_new_york()
+  desk.now = moment(on_monday("09:00:00"))
+  expect desk.send("QUEUE a ford cars 30 2 2035-03-05 2035-03-09 00:00-24:00 0s") == "OK"
+  expect desk.send("QUEUE b coke soda 15 1 2035-03-05 2035-03-09 00:00-24:00 0s") == "OK"
+  expect desk.send("BREAK x {on_monday("20:00:00")} 60") == list_x
+  desk
+}
+
+fn Desk.move_x(edit self, clock: Str) -> Text { @send("MOVE x {on_monday(clock)}") }
+
+test "a moved break keeps its list and its length, and is called for at its new start" {
+  var desk = with_break_x()
+  expect desk.send("QUEUE c visa cards 15 1 2035-03-05 2035-03-09 00:00-24:00 0s") == "OK"
+  expect desk.move_x("20:10:00") == list_x
+  expect desk.send("SPOT a/1") == "OK 1\nx 2035-03-05T20:10:00-05:00 sent"
+  expect desk.send("BREAK x {on_monday("20:10:00")} 60") == list_x
+  expect desk.send("BREAK x {on_monday("20:00:00")} 60") == "ERR exists"
+}
+
+test "reports are accepted from a break's new start, and awaited from its new end" {
+  var desk = with_break_x()
+  expect desk.move_x("20:10:00") == list_x
+  desk.now = moment(on_monday("20:05:00"))
+  expect desk.send("REPORT x a/1 30") == "ERR early"
+  desk.now = moment(on_monday("20:25:59"))
+  expect desk.send("HELD") == "OK 0"
+  desk.now += 1s
+  expect desk.send("HELD")
+    == "OK 2\na/1 x 2035-03-05T20:10:00-05:00\nb/1 x 2035-03-05T20:10:00-05:00"
+}
+
+test "a break that was moved earlier is reported on before its old start" {
+  var desk = with_break_x()
+  expect desk.move_x("19:50:00") == list_x
+  desk.now = moment(on_monday("19:50:00"))
+  expect desk.send("REPORT x a/1 30") == "OK aired"
+}
+
+test "a move frees the break's old time, and can't run into another break" {
+  var desk = with_break_x()
+  for clock in ["20:00:30", "19:50:00"] { expect desk.move_x(clock) == list_x }
+  expect desk.send("BREAK y {on_monday("19:51:00")} 60") == "ERR overlap"
+  expect desk.send("BREAK y {on_monday("20:00:00")} 60") == "OK 1\na/2 30 ford cars"
+  expect desk.move_x(each("19:59:00", "20:01:00")) == "ERR overlap"
+  expect desk.send("SPOT a/1") == "OK 1\nx 2035-03-05T19:50:00-05:00 sent"
+  expect desk.move_x(each("19:58:59", "20:01:01")) == list_x
+}
+
+test "once a break has started, its move can be repeated, but it can't move again" {
+  var desk = with_break_x()
+  expect desk.move_x("20:10:00") == list_x
+  desk.now = moment(on_monday(each("20:10:30", "23:00:00")))
+  expect desk.move_x("20:10:00") == list_x
+  expect desk.send("MOVE x 2035-03-06T01:10:00Z") == list_x
+  expect desk.move_x(each("20:30:00", "23:30:00")) == "ERR started"
+}
+
+test "a start hasn't passed at that very instant" {
+  var desk = with_break_x()
+  (now, start) = each(("20:00:00", "20:10:00"), ("19:00:00", "19:00:00"))
+  desk.now = moment(on_monday(now)) + 1ms
+  expect desk.move_x(start) == "ERR started"
+  desk.now -= 1ms
+  expect desk.move_x(start) == list_x
+}
+
+test "a canceled contract's spot moves with its break, but a spot with an outcome stops the move" {
+  var desk = with_break_x()
+  expect desk.send("CANCEL b") == "OK"
+  expect desk.move_x("20:10:00") == list_x
+  expect desk.send("REPORT x b/1 0") == "OK missed"
+  expect desk.move_x(each("20:20:00", "20:10:00", "08:59:00")) == "ERR reported"
+}
+
+test "a move needs a known break, and a start that hasn't passed" {
+  var desk = with_break_x()
+  expect desk.move_x("08:59:00") == "ERR started"
+  expect desk.send("MOVE z {on_monday(each("20:10:00", "08:59:00"))}") == "ERR missing"
+}
+
+test "a break with no spots can be moved" {
+  var desk = in_new_york()
+  expect desk.send("BREAK x {on_monday("20:00:00")} 60") == "OK 0"
+  expect desk.move_x("20:10:00") == "OK 0"
+  expect desk.send("BREAK x {on_monday("20:00:00")} 60") == "ERR exists"
+}

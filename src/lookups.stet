@@ -149,10 +149,11 @@ pub fn spots_on_air(
 // A spot, and a position in its placements.
 pub data Attempt { spot: SpotId, index: Size }
 
-// The contract's attempts that count toward this day's limit.
-pub fn attempts_on(state: State, contract: Name, day: Day) -> Set<Attempt> {
+// The contract's attempts that count toward this day's limit, apart from any in a moving break.
+pub fn attempts_on(state: State, contract: Name, day: Day, moving: Name?) -> Set<Attempt> {
   claim every attempt: Attempt {
-    result.has(attempt) == (attempt.spot.contract == contract and counts_on(state, attempt, day))
+    result.has(attempt)
+      == (attempt.spot.contract == contract and counts_on(state, attempt, day, moving))
   }
 
   rows = spots_on_air(state, contract, day.start, day.end)
@@ -161,17 +162,18 @@ pub fn attempts_on(state: State, contract: Name, day: Day) -> Set<Attempt> {
   var attempts = Set<Attempt>()
   for done, (id, spot) in rows {
     invariant every it: Attempt {
-      attempts.has(it) == (rows[..done].any(row => row.0 == it.spot) and counts_on(state, it, day))
+      attempts.has(it)
+        == (rows[..done].any(row => row.0 == it.spot) and counts_on(state, it, day, moving))
     }
 
     for index, placement in spot.placements {
       invariant every it: Attempt {
         attempts.has(it)
           == ((rows[..done].any(row => row.0 == it.spot) or (it.spot == id and it.index < index))
-            and counts_on(state, it, day))
+            and counts_on(state, it, day, moving))
       }
 
-      if placement.may_have_aired() and day.start <= placement.span.start < day.end {
+      if placement.counts_against(moving) and day.start <= placement.span.start < day.end {
         attempts.add(Attempt { spot: id, index })
       }
     }
@@ -180,10 +182,13 @@ pub fn attempts_on(state: State, contract: Name, day: Day) -> Set<Attempt> {
   attempts
 }
 
-// The attempt's break starts on this day, and it isn't known to have been wholly missed.
-pub spec fn counts_on(state: State, attempt: Attempt, day: Day) -> Bool {
+// The attempt's break starts on this day and isn't moving, and it isn't known to have been wholly
+// missed.
+pub spec fn counts_on(state: State, attempt: Attempt, day: Day, moving: Name?) -> Bool {
   placement = state.spots.row(attempt.spot)?.placements.get(attempt.index) else return false
-  placement.outcome?.seconds != 0 and day.start <= placement.span.start < day.end
+  placement.break_name != moving
+    and placement.outcome?.seconds != 0
+    and day.start <= placement.span.start < day.end
 }
 
 pub fn breaks_starting(state: State, first: Moment, last: Moment) -> List<(Name, Break)> {

@@ -134,7 +134,11 @@ test "staff and playback can't do each other's jobs" {
       expect send("playback", line).starts_with("ERR forbidden")
     }
 
-    for line in ["BREAK a 2900-01-01T00:00:00Z 60", "REPORT a trucks/1 0"] {
+    for line in [
+      "BREAK a 2900-01-01T00:00:00Z 60",
+      "MOVE a 2900-01-01T00:10:00Z",
+      "REPORT a trucks/1 0",
+    ] {
       expect send("staff", line).starts_with("ERR forbidden")
     }
   })

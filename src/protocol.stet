@@ -24,6 +24,7 @@ pub type Command =
   | queue(contract: Name, terms: Terms)
   | cancel(contract: Name)
   | call_break(name: Name, span: Span)
+  | move_break(name: Name, start: Moment)
   | report(Airing)
   | review(Airing)
 
@@ -38,6 +39,7 @@ pub fn parse(line: [u8]) -> Request {
     "QUEUE" => :command(parse_queue(arguments))
     "CANCEL" => :command(:cancel(parse_name(only_word(arguments))))
     "BREAK" => :command(parse_break(arguments))
+    "MOVE" => :command(parse_move(arguments))
     "REPORT" => :command(:report(parse_airing(arguments)))
     "REVIEW" => :command(:review(parse_airing(arguments)))
     "HELD" => :query(:held(parse_cursor(arguments)))
@@ -90,10 +92,12 @@ fn parse_daily_limit(word: Str) -> DailyLimit {
 
 fn parse_break(arguments: [Str]) -> Command {
   [name, start, length] = arguments else fail Refusal.arguments
-  :call_break(parse_name(name), Span {
-    start: time.parse(start) else fail Refusal.bad_time,
-    length: parse_length(length),
-  })
+  :call_break(parse_name(name), Span { start: parse_start(start), length: parse_length(length) })
+}
+
+fn parse_move(arguments: [Str]) -> Command {
+  [name, start] = arguments else fail Refusal.arguments
+  :move_break(parse_name(name), parse_start(start))
 }
 
 fn parse_airing(arguments: [Str]) -> Airing {
@@ -115,6 +119,8 @@ fn only_word(arguments: [Str]) -> Str {
 }
 
 fn parse_name(word: Str) -> Name { Name.of(word) else fail Refusal.bad_name }
+
+fn parse_start(word: Str) -> Moment { time.parse(word) else fail Refusal.bad_time }
 
 fn parse_length(word: Str) -> Length {
   seconds = word.parse_digits(10) else fail Refusal.bad_length

@@ -53,6 +53,12 @@ test "a bad break or report is told which part is wrong" {
   expect refusal_of("REPORT a ford/1 {each("-1", "29.5", "3601")}") == :bad_seconds
 }
 
+test "a bad move is told which part is wrong" {
+  expect refusal_of(each("MOVE x", "MOVE x 2035-03-05T20:10:00-05:00 60")) == :arguments
+  expect refusal_of("MOVE x {each("soon", "2035-03-05T20:10:00")}") == :bad_time
+  expect refusal_of("MOVE X 2035-03-05T20:10:00-05:00") == :bad_name
+}
+
 test "BEHIND takes one contract at most" {
   expect refusal_of("BEHIND a b") == :arguments
   expect refusal_of("BEHIND a/1") == :bad_name

@@ -21,6 +21,7 @@ pub table Refusal | explanation: Str {
   full            | "10000 campaigns are already running or to come"
   started         | "a break has to be called for before it starts"
   overlap         | "the break would overlap or touch another"
+  outside_terms   | "a spot's contract doesn't allow that time, so take the spots back instead"
   reported        | "the break has been reported on, so its list can't be played again"
   not_in_break    | "that spot wasn't sent to that break"
   early           | "nothing can have aired before the break starts"

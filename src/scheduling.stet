@@ -1,4 +1,5 @@
-// Chooses the spots for a break.
+// Chooses the spots for a break, and says where one may move. Below, `moving` names a saved break
+// whose old time doesn't count, and is none for a new one.
 import ./airtime { Day, LocalMinute, Span }
 import ./contracts { Terms }
 import ./lineups { Entry, Lineup }
@@ -66,20 +67,28 @@ pub spec fn honors_contracts(state: State, span: Span, entries: [Entry]) -> Bool
 }
 
 // The entry is a spot that's free to go, with its contract's details, and the break is within that
-// contract's permitted days, hours, spacing, daily limit and pace.
+// contract's terms.
 spec fn may_go(state: State, span: Span, entry: Entry) -> Bool {
   name = entry.spot.contract
   terms = state.contracts.row(name)?.terms else return false
-  day = span.day(state.zone())
-  is_open(state, name, day.date)
+  is_open(state, name, span.day(state.zone()).date)
     and is_free(state, entry.spot)
     and entry.advertiser == terms.advertiser
     and entry.category == terms.category
     and entry.length == terms.length
-    and terms.permit(span.local_minutes(state.zone()))
-    and is_spaced(state, name, terms.spacing, span)
-    and (not terms.is_paced or terms.is_due(entry.spot.number, day.date))
-    and (terms.daily_limit is not some(limit) or not has_attempts(state, name, day, limit))
+    and is_within_terms(state, span, entry.spot, none)
+}
+
+// The break is within the permitted days, hours, spacing, daily limit and pace of the spot's
+// contract, whether or not that's canceled.
+pub spec fn is_within_terms(state: State, span: Span, id: SpotId, moving: Name?) -> Bool {
+  terms = state.contracts.row(id.contract)?.terms else return false
+  day = span.day(state.zone())
+  terms.permit(span.local_minutes(state.zone()))
+    and is_spaced(state, id.contract, terms.spacing, span, moving)
+    and (not terms.is_paced or terms.is_due(id.number, day.date))
+    and (terms.daily_limit is not some(limit)
+      or not has_attempts(state, id.contract, day, limit, moving))
 }
 
 // The spot is owed, and no list is waiting to play it.
@@ -91,11 +100,18 @@ spec fn takes_turn_of(state: State, chosen: SpotId, owed: SpotId) -> Bool {
 }
 
 // The break is far enough from each one in which any of the contract's spots has aired, or may yet.
-spec fn is_spaced(state: State, contract: Name, spacing: Duration, span: Span) -> Bool {
+spec fn is_spaced(
+  state: State,
+  contract: Name,
+  spacing: Duration,
+  span: Span,
+  moving: Name?,
+) -> Bool {
   every id: SpotId {
     if id.contract == contract and state.spots.row(id) is some(spot) {
       every other in spot.placements {
-        other.outcome?.seconds == 0
+        other.break_name == moving
+          or other.outcome?.seconds == 0
           or span.start - other.span.end() >= spacing
           or other.span.start - span.end() >= spacing
       }
@@ -104,11 +120,11 @@ spec fn is_spaced(state: State, contract: Name, spacing: Duration, span: Span) -
 }
 
 // The contract has this many different attempts on the day, or more.
-spec fn has_attempts(state: State, contract: Name, day: Day, count: Int) -> Bool {
+spec fn has_attempts(state: State, contract: Name, day: Day, count: Int, moving: Name?) -> Bool {
   any attempts: List<Attempt> {
-    attempts.size >= count
-      and attempts.all_distinct(it => it)
-      and every it in attempts { it.spot.contract == contract and counts_on(state, it, day) }
+    attempts.size >= count and attempts.all_distinct(it => it) and every it in attempts {
+      it.spot.contract == contract and counts_on(state, it, day, moving)
+    }
   }
 }
 
@@ -141,8 +157,7 @@ fn candidate(state: State, name: Name, span: Span, minutes: [LocalMinute], day: 
 
   number = try next_spot(state, name, last)
   spot = SpotId { contract: name, number }
-  if not keeps_spacing(state, name, terms, span) { return none }
-  if terms.daily_limit is some(limit) and is_day_full(state, name, day, limit) { return none }
+  if not has_room(state, name, terms, span, day, none) { return none }
 
   Candidate {
     entry: Entry {
@@ -175,21 +190,50 @@ fn next_spot(state: State, contract: Name, last: Int) -> SpotNumber? {
   (missed else lookups.first_unsent(state, contract, last))?.number
 }
 
-fn keeps_spacing(state: State, contract: Name, terms: Terms, span: Span) -> Bool {
-  claim result == is_spaced(state, contract, terms.spacing, span)
+// Whether the contract of each spot in a saved list allows it at a new time.
+pub fn terms_allow_move(state: State, name: Name, entries: [Entry], span: Span) -> Bool {
+  claim result == entries.all(entry => is_within_terms(state, span, entry.spot, name))
+
+  minutes = span.local_minutes(state.zone())
+  day = span.day(state.zone())
+  entries.all(entry => {
+    terms = state.contract(entry.spot.contract).terms
+    terms.permit(minutes)
+      and entry.spot.number <= terms.last_released(day.date)
+      and has_room(state, entry.spot.contract, terms, span, day, name)
+  })
+}
+
+// Whether the contract's other attempts leave room for this one, by its spacing and daily limit.
+fn has_room(
+  state: State,
+  contract: Name,
+  terms: Terms,
+  span: Span,
+  day: Day,
+  moving: Name?,
+) -> Bool {
+  keeps_spacing(state, contract, terms, span, moving)
+    and (terms.daily_limit is not some(limit)
+      or not is_day_full(state, contract, day, limit, moving))
+}
+
+fn keeps_spacing(state: State, contract: Name, terms: Terms, span: Span, moving: Name?) -> Bool {
+  claim result == is_spaced(state, contract, terms.spacing, span, moving)
 
   // Any other break is too far from the span for the spacing to matter.
   first = span.start - terms.spacing - longest_break
   last = span.end() + terms.spacing
   lookups.spots_on_air(state, contract, first, last).all(((_, spot)) => {
-    terms.keep_spacing(span, spot.placements.filter(it => it.may_have_aired()).map(it => it.span))
+    others = spot.placements.filter(it => it.counts_against(moving))
+    terms.keep_spacing(span, others.map(it => it.span))
   })
 }
 
-fn is_day_full(state: State, contract: Name, day: Day, limit: Int) -> Bool {
-  claim result == has_attempts(state, contract, day, limit)
+fn is_day_full(state: State, contract: Name, day: Day, limit: Int, moving: Name?) -> Bool {
+  claim result == has_attempts(state, contract, day, limit, moving)
 
-  attempts = lookups.attempts_on(state, contract, day)
+  attempts = lookups.attempts_on(state, contract, day, moving)
   spec found = attempts.keys()
   prove every others: List<Attempt> {
     if others.all_distinct(it => it) and every it in others { found.has(it) } {
@@ -203,21 +247,24 @@ fn is_day_full(state: State, contract: Name, day: Day, limit: Int) -> Bool {
 }
 
 // Two lists that overlap or touch would play as one, with nothing to keep rivals apart.
-pub fn runs_into_another_break(state: State, span: Span) -> Bool {
-  claim result == not stands_apart(state, span)
+pub fn runs_into_another_break(state: State, span: Span, moving: Name?) -> Bool {
+  claim result == not stands_apart(state, span, moving)
 
   first = span.start - least_gap - longest_break
   last = span.end() + least_gap
   lookups.breaks_starting(state, first, last).any(((name, other)) => {
+    if name == moving { return false }
     end = on_air_until(state, name, other) else return false
     span.start - end < least_gap and other.span.start - span.end() < least_gap
   })
 }
 
 // Viewers get a second or more of something else between this break and any other's spots.
-pub spec fn stands_apart(state: State, span: Span) -> Bool {
+pub spec fn stands_apart(state: State, span: Span, moving: Name?) -> Bool {
   every name: Name {
-    if state.breaks.row(name) is some(other) and other.span.start - span.end() < 1s {
+    if name != moving
+        and state.breaks.row(name) is some(other)
+        and other.span.start - span.end() < 1s {
       every i in 0..other.lineup.entries.size {
         if latest_end(state, name, other, i) is some(end) { span.start - end >= 1s }
       }

@@ -300,3 +300,83 @@ test "a paced spot goes by the day that its break starts, and catches up within 
   desk.now = new_york_time("10T00:00")
   expect desk.send("UNPLACED") == "OK 2\na/4 ford 2035-03-09 0\na/5 ford 2035-03-09 0"
 }
+
+// ## Moves
+
+// The break "07t1200", on a Wednesday, has the first of ford's two spots, on these terms, and
+// coke's.
+fn with_ford_on_wednesday(terms: Str) -> Desk {
+  var desk = in_new_york()
+  expect desk.send("QUEUE coke coke soda 30 1 2035-03-01 2035-03-31 00:00-24:00 0s") == "OK"
+  expect desk.send("QUEUE ford ford cars 30 2 2035-03-07 2035-03-09 {terms}") == "OK"
+  expect desk.call_at("07T12:00", 60) == "ford/1 coke/1"
+  desk
+}
+
+// Returns "OK" or the refusal.
+fn Desk.move(edit self, name: Str, start: Str, delay: Duration = 0s) -> Text {
+  reply = @send("MOVE {name} {new_york_time(start) + delay}")
+  if reply.starts_with("OK") { "OK" } else { reply }
+}
+
+test "a move keeps the whole break within each contract's dates, weekdays and hours" {
+  (terms, edge, step) = each(
+    ("00:00-24:00 0s", "07T00:00", -1s),
+    ("00:00-24:00 0s", "09T23:59", 1s),
+    ("00:00-24:00 0s days=wed,fri", "07T23:59", 1s),
+    ("00:00-24:00 0s days=wed,fri", "09T00:00", -1s),
+    ("09:00-13:00 0s", "07T09:00", -1s),
+    ("09:00-13:00 0s", "07T12:59", 1s),
+  )
+  var desk = with_ford_on_wednesday(terms)
+  if each(false, true) { expect desk.send("CANCEL ford") == "OK" }
+  expect desk.move("07t1200", edge, step) == "ERR outside_terms"
+  expect desk.move("07t1200", edge) == "OK"
+}
+
+test "a move keeps a contract's spacing from its other attempts, and not from its own old time" {
+  var desk = with_ford_on_wednesday("00:00-24:00 1h")
+  expect desk.call_at("07T14:00", 60) == "ford/2"
+  (edge, step) = each(("07T12:59", 1s), ("07T15:01", -1s))
+  expect desk.move("07t1200", edge, step) == "ERR outside_terms"
+  expect desk.move("07t1200", edge) == "OK"
+}
+
+test "a make-good can't move too close to its clipped attempt, but can to a missed one" {
+  var desk = with_ford_on_wednesday("00:00-24:00 1h")
+  desk.now = new_york_time("07T12:01")
+  (seconds, reply) = each((10, "ERR outside_terms"), (0, "OK"))
+  expect desk.send("REPORT 07t1200 ford/1 {seconds}").starts_with("OK")
+  expect desk.call_at("07T14:00") == "ford/1"
+  expect desk.move("07t1400", "07T12:30") == reply
+}
+
+test "a break can move within a full day, but not into one, and its attempt counts where it goes" {
+  var desk = with_ford_on_wednesday("00:00-24:00 0s daily=1")
+  expect desk.move("07t1200", "07T12:10") == "OK"
+  expect desk.move("07t1200", "08T12:00") == "OK"
+  expect desk.call_at("08T15:00") == ""
+  expect desk.call_at("07T15:00") == "ford/2"
+  expect desk.move("07t1200", "07T23:59", 59s) == "ERR outside_terms"
+  expect desk.move("07t1200", "08T00:00") == "OK"
+}
+
+test "a paced spot can't move to before its due day" {
+  var desk = with_ford_on_wednesday("00:00-24:00 0s pace=even")
+  expect desk.call_at("08T12:00") == "ford/2"
+  expect desk.move("08t1200", "08T00:00", -1s) == "ERR outside_terms"
+  expect desk.move("08t1200", "08T00:00") == "OK"
+}
+
+test "a contract's terms are checked last, and a list that can't move can be taken back" {
+  var desk = with_ford_on_wednesday("09:00-13:00 0s")
+  desk.now = new_york_time("07T11:00")
+  expect desk.send("QUEUE visa visa cards 30 1 2035-03-07 2035-03-07 14:00-15:00 0s") == "OK"
+  expect desk.call_at("07T14:00") == "visa/1"
+  expect desk.move("07t1200", "07T08:00") == "ERR started"
+  expect desk.move("07t1200", "07T14:00") == "ERR overlap"
+  expect desk.move("07t1200", "07T13:05") == "ERR outside_terms"
+
+  for spot in ["ford/1", "coke/1"] { expect desk.send("REPORT 07t1200 {spot} 0") == "OK missed" }
+  expect desk.call_at("07T13:05", 60) == "coke/1"
+}

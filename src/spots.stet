@@ -63,6 +63,11 @@ pub fn Spot.is_held(self, now: Moment) -> Bool {
 // Viewers may have seen some of it, unless someone has said that none of it aired.
 pub fn Placement.may_have_aired(self) -> Bool { @outcome?.seconds != 0 }
 
+// Whether a new list, or the one that's moving, has to allow for this attempt.
+pub fn Placement.counts_against(self, moving: Name?) -> Bool {
+  @may_have_aired() and @break_name != moving
+}
+
 // Whether this is the earlier spot with all of its attempts, and each outcome that they had.
 pub fn Spot.continues(self, earlier: Spot) -> Bool {
   @length == earlier.length

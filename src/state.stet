@@ -193,12 +193,22 @@ pub State is saved_state.Stored {
     kept_zone = tx.keeps_rule("the time zone never changes under a contract", zone_is_fixed)
     proved require kept_zone
 
-    // This one alone isn't checked at a save, since it ranges over every spot of each contract.
+    // These two alone aren't checked at a save, since they range over every spot of each contract.
     if not tx.skips_proof {
       proved require every name: Name {
         if before.breaks.row(name) is none and after.breaks.row(name) is some(sent) {
           scheduling.honors_contracts(before, sent.span, sent.lineup.entries)
-            and scheduling.stands_apart(before, sent.span)
+            and scheduling.stands_apart(before, sent.span, none)
+        }
+      }
+
+      proved require every name: Name {
+        if before.breaks.row(name) is some(was)
+            and after.breaks.row(name) is some(sent)
+            and sent.span != was.span {
+          sent.lineup.entries.all(
+            it => scheduling.is_within_terms(before, sent.span, it.spot, name)
+          ) and scheduling.stands_apart(before, sent.span, name)
         }
       }
     }
