@@ -65,6 +65,7 @@ fn run_days(seed: u32, has_options: Bool) {
       else => audit.call(audit.pick_slot(edit rng, "b{step}"))
     }
 
+    if rng.below(3) == 0 { audit.move(edit rng) }
     audit.check_held()
     if step % 8 == 0 { audit.check_behind() }
   }
@@ -157,8 +158,8 @@ fn Audit.cancel(edit self, edit rng: random.Rng) {
 }
 
 // Half of the breaks are within a second of a time at which some rule's answer changes.
-fn Audit.pick_slot(self, edit rng: random.Rng, name: Str) -> Slot {
-  length = pick(edit rng, [30, 60, 120, 180, 900, hour])
+fn Audit.pick_slot(self, edit rng: random.Rng, name: Str, given_length: Int? = none) -> Slot {
+  length = given_length else pick(edit rng, [30, 60, 120, 180, 900, hour])
   var edges: List<Int> = [@now, (@now / hour + 1) * hour - length, (@now / day + 1) * day - length]
   for play in @plays.last_items(3) {
     edges += [
@@ -218,8 +219,34 @@ fn Audit.call(edit self, slot: Slot) {
 
 fn Audit.call_again(edit self, edit rng: random.Rng) {
   call = copy (rng.choice(@calls.last_items(4)) else return)
-  is_reported = @plays.any(play => play.slot == call.slot and play.aired is not none)
-  expect @ask_for(call.slot) == if is_reported { "ERR reported" } else { call.reply }
+  expect @ask_for(call.slot) == if @is_reported(call.slot) { "ERR reported" } else { call.reply }
+}
+
+fn Audit.move(edit self, edit rng: random.Rng) {
+  if @calls.is_empty() { return }
+  index = @calls.size - 1 - rng.below(min(@calls.size, 3))
+  call = copy @calls[index]
+  from = call.slot
+  to = match rng.below(6) {
+    0 => from
+    1 => from.later_by(pick(edit rng, [1, 60, hour, day]))
+    else => @pick_slot(edit rng, from.name, from.end - from.start)
+  }
+
+  refusal = @refusal_to_move(from, to)
+  expect @desk.send("MOVE {from.name} {moment_at(to.start)}") == (refusal else call.reply)
+  if refusal is not none { return }
+
+  @calls[index].slot = to
+  for edit play in @plays {
+    if play.slot != from { continue }
+    play.cue += to.start - from.start
+    play.slot = to
+  }
+
+  for spot in spots_in(call.reply) {
+    expect @desk.send("SPOT {spot}").starts_with("OK {@plays.count(it => it.spot == spot)}\n")
+  }
 }
 
 fn Audit.settle_some(edit self, edit rng: random.Rng) {
@@ -291,19 +318,37 @@ fn Audit.is_owed(self, spot: Str) -> Bool {
   )
 }
 
-// A break here is no longer than any gap in the hours, so it's enough to test its ends.
+fn Audit.is_reported(self, slot: Slot) -> Bool {
+  @plays.any(play => play.slot == slot and play.aired is not none)
+}
+
+fn Audit.refusal_to_move(self, from: Slot, to: Slot) -> Text? {
+  if @is_reported(from) { return "ERR reported" }
+  if to == from { return none }
+  if min(from.start, to.start) < @now { return "ERR started" }
+  if @plays.any(play => play.slot != from and play.is_in_the_way_of(to)) { return "ERR overlap" }
+  if @plays.any(play => play.slot == from and not @keeps_terms(play.order, play.spot, to)) {
+    return "ERR outside_terms"
+  }
+
+  none
+}
+
 fn Audit.may_send(self, order: Order, spot: Str, slot: Slot) -> Bool {
+  @keeps_terms(order, spot, slot) and not @canceled.has(order.name) and @is_owed(spot)
+}
+
+// A break here is no longer than any gap in the hours, so it's enough to test its ends.
+fn Audit.keeps_terms(self, order: Order, spot: Str, slot: Slot) -> Bool {
   var that_day = 0
   for play in @plays {
-    if play.order.name != order.name { continue }
+    if play.order.name != order.name or play.slot.name == slot.name { continue }
     if play.aired != 0 and play.slot.start / day == slot.start / day { that_day += 1 }
     gap = max(slot.start - play.slot.end, play.slot.start - slot.end)
     if play.aired != 0 and gap < order.spacing { return false }
   }
 
-  not @canceled.has(order.name)
-    and @is_owed(spot)
-    and order.permits(slot.start)
+  order.permits(slot.start)
     and order.permits(slot.end - 1)
     and (order.daily is not some(limit) or that_day < limit)
     and (not order.is_paced or order.due_day(spot) <= slot.start / day)
