@@ -369,3 +369,81 @@ test "playback stays connected through a long program, and a silent stranger doe
     expect write_bytes("staff", "", 1s).is_closed()
   })
 }
+
+// ## Moves
+
+const move_a = "MOVE a 2900-01-01T12:10:00+01:00"
+
+// Sends the first of `count` spots to the break "a", at noon.
+fn call_noon_break(count: Int = 1, options: Str = "") {
+  expect send("staff", "{trucks.replace(" 30 1 ", " 30 {count} ")} {options}") == "OK"
+  expect send("playback", "BREAK a 2900-01-01T12:00:00+01:00 60") == list_with_trucks
+}
+
+test "a moved break is at its new time after a restart" {
+  with_server(() => {
+    list = "OK 2\na/1 30 ford cars\nb/1 15 coke soda"
+    expect send("staff", "QUEUE a ford cars 30 2 2035-03-05 2035-03-09 00:00-24:00 0s") == "OK"
+    expect send("staff", "QUEUE b coke soda 15 1 2035-03-05 2035-03-09 00:00-24:00 0s") == "OK"
+    expect send("playback", "BREAK x 2035-03-05T20:00:00+01:00 60") == list
+    expect send("playback", "MOVE x 2035-03-05T20:10:00+01:00") == list
+
+    power_loss()
+    start([])
+    sign_in("after", :playback)
+    expect send("after", "SPOT a/1") == "OK 1\nx 2035-03-05T20:10:00+01:00 sent"
+    expect send("after", "BREAK x 2035-03-05T20:10:00+01:00 60") == list
+    expect send("after", "BREAK x 2035-03-05T20:00:00+01:00 60").starts_with("ERR exists")
+  })
+}
+
+test "whatever fails, a break and its spot move together, and a confirmed move stays" {
+  with_server(() => {
+    call_noon_break()
+    reply = simulate(() => send("playback", move_a))
+
+    sign_in("again", :playback)
+    if reply != list_with_trucks { expect send("again", move_a) == list_with_trucks }
+    expect send("again", "SPOT trucks/1") == "OK 1\na 2900-01-01T12:10:00+01:00 sent"
+    expect send("again", "BREAK a 2900-01-01T12:10:00+01:00 60") == list_with_trucks
+  })
+}
+
+// Sends the lines at the same time, from two playback systems.
+fn race(first: Str, second: Str) -> (Text, Text) {
+  sign_in("backup", :playback)
+  simulate(only: [], () => tasks.all(() => send("playback", first), () => send("backup", second)))
+}
+
+test "when a break moves to a time as another is called for there, only one gets it" {
+  with_server(() => {
+    call_noon_break(count: 2)
+    (moved, called) = race(move_a, "BREAK b 2900-01-01T12:10:00+01:00 60")
+    if moved == list_with_trucks {
+      expect called == Refusal.overlap.reply()
+    } else {
+      expect moved == Refusal.overlap.reply() and called == "OK 1\ntrucks/2 30 ford cars"
+    }
+  })
+}
+
+test "when two breaks move to one day at once, only one gets its last attempt" {
+  with_server(() => {
+    call_noon_break(count: 2, options: "daily=1")
+    expect send("playback", "BREAK b 2900-01-02T12:00:00Z 60") == "OK 1\ntrucks/2 30 ford cars"
+    (first, second) = race("MOVE a 2900-01-03T10:00:00Z", "MOVE b 2900-01-03T11:00:00Z")
+    replies = [first, second].sorted()
+    expect replies[0] == Refusal.outside_terms.reply() and replies[1].starts_with("OK 1")
+  })
+}
+
+test "when a spot is taken back as its break moves, it's missed once, at the break's time" {
+  with_server(() => {
+    call_noon_break()
+    (moved, report) = race(move_a, "REPORT a trucks/1 0")
+    expect report == "OK missed"
+    expect moved == list_with_trucks or moved == Refusal.reported.reply()
+    clock = if moved == list_with_trucks { "12:10" } else { "12:00" }
+    expect send("staff", "SPOT trucks/1") == "OK 1\na 2900-01-01T{clock}:00+01:00 missed 0 reported"
+  })
+}
