@@ -106,7 +106,14 @@ def check_hardest_break():
         assert [spot[3].lstrip("_") for spot in spots] == ["cars", "soda"] * 50
 
     with server():
-        assert Client("playback").listing(call) == spots
+        playback = Client("playback")
+        assert playback.listing(call) == spots
+        assert playback.send("MOVE c 2992-01-01T23:00:01-05:00").startswith("ERR outside_terms")
+        with timed("moving it"):
+            assert playback.listing("MOVE c 2992-01-01T22:30:00-05:00") == spots
+
+    with server():
+        assert Client("playback").listing(call.replace("23:00", "22:30", 1)) == spots
 
 
 def check_longest_campaigns():
@@ -129,6 +136,8 @@ def check_longest_campaigns():
             spots = playback.listing("BREAK a 9999-12-30T12:00:00Z 3600")
             spots += playback.listing("BREAK b 9999-12-30T14:00:00Z 3600")
         assert len({spot[0] for spot in spots if spot[0].endswith("/1")}) == 200
+        with timed("moving one to the calendar's last hour"):
+            assert playback.listing("MOVE a 9999-12-31T22:59:59Z") == spots[:100]
 
 
 check_zone_is_kept()
