@@ -172,9 +172,17 @@ fn call_break(edit state: State, name: Name, span: Span, now: Moment) -> Lineup 
   lineup
 }
 
-// Such a list's spots may have gone to other breaks since, and would air twice if it were given
-// out.
+// Such a list can't be given out, since its spots may have gone to other breaks.
 fn has_outcomes(state: State, name: Name, lineup: Lineup) -> Bool {
+  claim if result {
+    any entry in lineup.entries {
+      state.spots.row(entry.spot) is some(spot)
+        and spot.placements.any(it => it.break_name == name and it.outcome is not none)
+    }
+  } else {
+    every entry in lineup.entries { is_waiting_on(state, entry.spot, name) }
+  }
+
   lineup.entries.any(it => state.placement(name, it.spot).outcome is not none)
 }
 
@@ -220,6 +228,46 @@ spec fn are_sent(
 }
 
 fn move_break(edit state: State, name: Name, start: Moment, now: Moment) -> Lineup {
+  // The break keeps its length and its list, and is saved at its new time.
+  claim if succeeds {
+    (old state).breaks.row(name) is some(was)
+      and result == was.lineup
+      and state.breaks.row(name) == Break { span: Span { ..was.span, start }, lineup: result }
+      and every entry in result.entries { is_waiting_on(state, entry.spot, name) }
+  }
+
+  // A move that's refused or repeated changes nothing. Any other just moves the list's attempts.
+  claim if fails { identical(state, old state) }
+  claim if succeeds and (old state).breaks.row(name) is some(was) {
+    if was.span.start == start {
+      identical(state, old state)
+    } else {
+      are_moved(old state.spots, state.spots, result.entries, Span { ..was.span, start }, now)
+    }
+  }
+
+  // Each spot's latest attempt is then in this break, at its new time.
+  claim if succeeds and (old state).breaks.row(name) is some(was) and was.span.start != start {
+    every entry in result.entries {
+      state.spots.row(entry.spot) is some(spot)
+        and spot.placements.last()
+          == Placement { break_name: name, span: Span { ..was.span, start } }
+    }
+  }
+
+  // A list that's still waiting to play is only refused a time for one of these reasons.
+  claim if (old state).breaks.row(name) is some(was)
+      and not has_outcomes(old state, name, was.lineup) {
+    span = Span { ..was.span, start }
+    succeeds
+      == (start == was.span.start
+        or (min(start, was.span.start) >= now
+          and scheduling.stands_apart(old state, span, name)
+          and was.lineup.entries.all(
+            it => scheduling.is_within_terms(old state, span, it.spot, name)
+          )))
+  }
+
   sent = state.breaks.get(name) else fail Refusal.missing
   if has_outcomes(state, name, sent.lineup) { fail Refusal.reported }
   if start == sent.span.start { return sent.lineup }
@@ -237,10 +285,35 @@ fn move_break(edit state: State, name: Name, start: Moment, now: Moment) -> Line
 }
 
 fn move_spots(edit spots: SpotTable, entries: [Entry], span: Span, now: Moment) {
-  for entry in entries {
+  claim are_moved(old spots, spots, entries, span, now)
+
+  for done, entry in entries {
+    invariant are_moved(old spots, spots, entries[..done], span, now)
+
     var spot = spots.get(entry.spot) else panic("a spot is never removed")
     spot.move_to(span, now)
     spots.put(entry.spot, spot)
+  }
+}
+
+// Each entry's spot had an attempt still to come, which is now at this time. No other changed.
+spec fn are_moved(
+  before: SpotTable,
+  after: SpotTable,
+  entries: [Entry],
+  span: Span,
+  now: Moment,
+) -> Bool {
+  after.has_same_origin(before) and every id: SpotId {
+    if entries.any(it => it.spot == id) {
+      before.row(id) is some(was)
+        and after.row(id) is some(spot)
+        and was.placements.last() is some(latest)
+        and latest.span.start >= now
+        and spot.is_moved(was, span)
+    } else {
+      identical(after.row(id), before.row(id))
+    }
   }
 }
 
