@@ -52,6 +52,7 @@ fn offers(state: State, span: Span) -> List<Entry> {
       candidates.any(it => takes_turn_of(state, it.entry.spot, owed.spot))
     }
   } by {
+    // The spot's contract is among those that were asked, and it made an offer.
     prove not_ended.has(owed.spot.contract)
     prove candidate(state, owed.spot.contract, span, minutes, day) is some(it)
       and candidates.has(it)
