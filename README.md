@@ -78,37 +78,44 @@ A change is on disk before its `OK`. After `ERR unconfirmed` or no reply, send t
 Names have up to 64 of `a-z`, `0-9`, `.`, `-` and `_`. A spot or a break lasts up to 3,600 seconds, a break has up to 100 spots and a contract up to 10,000, and up to 10,000 campaigns can be running or to come.
 
 ## What's proved
-The proofs take the store, time zone and token libraries at their word, and say nothing of a request that panics, which saves nothing.
+These limits apply to every rule below:
+- The rules are about the saved lists and reports. The server can't see what really airs, so playback has to play each list as given, at its break's time.
+- Reading a request, passing its details to its command, and the text of the reply are only tested. So is which clock and time zone the server goes by.
+- The proofs trust the store, time zone and token libraries. They say nothing of a request that panics, which saves nothing.
 
-Of everything that's saved, by today's commands or by one that's added later:
-- A break's list never runs over its length, never has competing advertisers side by side, and never changes, even if the break moves.
-- Each spot in a new list has its contract's length, advertiser and category, and that contract isn't canceled and has no other spot in the list. Each local minute of the break is within the contract's permitted days and hours, and the break keeps its spacing from every saved attempt that may have aired or may yet. Reading the terms and times from a request is only tested.
-- A new list never takes a contract over its daily limit, counting every saved attempt that may have aired or may yet, and never has a paced spot before its due day. A day runs from its first instant to the next day's, as the time zone library gives them.
-- A break only moves before it starts, to a time that hasn't passed, and while none of its spots has an outcome. It keeps its length, its spots' attempts move with it, and none is added. An attempt's time changes in no other way.
-- At its new time, a moved break keeps each of its spots' permitted days, hours, spacing, daily limit and pace, as a new list has to, even for a canceled contract. Only its own attempts are left out of the count.
-- A spot is only sent if it's new, or was already known to have fallen short. So one that's unreported, or on record as aired in full, never goes to another break.
-- A list is only made before its break starts. So a make-good's break is later than any that had started when it was chosen.
-- A new or moved break is at least a second away from the spots in every other saved list, apart from those that were wholly missed.
-- Each spot in a new list is recorded as sent to that break, and no spot is recorded as sent without one.
-- A new contract has all of its spots, and no spot is added in any other way. No spot or attempt is ever removed, and a recorded outcome, a contract's terms and its time zone never change. A cancellation is final, and can't come after the campaign.
+An *attempt* is one sending of a spot to a break. It counts toward spacing and daily limits unless it's on record as wholly missed.
 
-Of today's commands:
-- No saved spot that all of its terms allow in a new break is passed over, unless the list has another spot of its contract, or there's nowhere to add it to the finished list. An unsent spot never goes instead of a make-good of its contract that's allowed too. Which spots win when a break is full is only tested.
+These hold for today's commands, and for any that's added later:
+- A break's list never runs over its length, never has competing advertisers side by side, and never changes. Keeping rivals apart when a spot is taken back is checked at each save (see below).
+- Each spot in a new list has its contract's length, advertiser and category. That contract isn't canceled, and has no other spot in the list.
+- Each spot in a new or moved list keeps its contract's terms. The whole break is within the permitted days and hours, and keeps the spacing from that contract's other attempts. No daily limit is exceeded, and no paced spot goes before its due day.
+- A new or moved break is at least a second away from the spots of every other list. A wholly missed spot doesn't count, and a clipped one counts only for the seconds that it aired.
+- A list is only made before its break starts, so a make-good never goes into a break that's under way or over.
+- A break only moves before it starts, to a time that hasn't passed, and while none of its spots has an outcome. It keeps its length, and its attempts move with it. A move adds no attempt, and nothing else changes an attempt's time.
+- A spot is only sent if it's new, or already on record as missed or clipped. So one that's unreported, or aired in full, never goes to another break.
+- Each spot in a new list is recorded as sent to that break, and no spot is recorded as sent in any other way.
+- A new contract has all of its spots, and no spot is added in any other way. No spot or attempt is ever removed. A recorded outcome, a contract's terms and its time zone never change.
+- A cancellation is final, and can't come after the campaign's last day. Working out today's date for that is only tested.
+
+These hold for today's commands:
+- A new list never passes over an owed spot that its terms allow, unless the list has another spot of that contract or no place for it. A list has no place if it has 100 spots, has too few seconds left, or could only take the spot beside a rival. It isn't rearranged to make one. Which contracts win a full break is only tested.
+- A contract's unsent spot never goes instead of one of its make-goods that's allowed too.
 - Pacing holds back none of a contract's spots on its last permitted day.
-- Unless it can't be saved, a well-formed call for a new break is refused exactly when the break has started, or is less than a second from a saved one whose spots may be on the air.
-- Unless it can't be saved, a well-formed move of a break with no outcomes is refused exactly when it's to a different start, and either start has passed, it's too close to another break, or a spot's terms don't allow it. Which error it gets is only tested.
-- A move that's confirmed is saved with the start that was asked for, and changes no spot outside its list. One that's refused, or is to the start that the break already has, changes nothing.
-- Playback's reply is made from the saved list, and a list is only given again while none of its spots has an outcome. The reply's text is only tested.
-- A report or review that's confirmed is on record, and changes no other spot.
-- No command changes an unreported spot, except a report on it, a review of it once it's held, or a move of its break, which only changes its time and never once it's held. It's held from 15 minutes after its break's end.
-- A caller gets a role only if a token is accepted for that role. Only staff can review, and only playback can report or move a break. A command is confirmed only after the store says that it's saved.
+- Unless saving fails, a valid call for a new break is refused only if the break has started or is too close to another.
+- Unless saving fails, a valid move of a break with no outcomes is refused only if either start has passed, it's too close to another break, or a spot's terms don't allow it. A move to the start that it already has is accepted at any time, and changes nothing.
+- A confirmed move is saved with its new start, and changes no spot outside its list. A refused move changes nothing, though one that gets `ERR unconfirmed` may have been saved.
+- Playback's reply is made from the saved list, and a list is only given again while none of its spots has an outcome.
+- A confirmed report or review has its seconds on record, and changes no other spot. That a valid one is accepted, and whose name is recorded with it, are only tested.
+- An unreported spot is held from 15 minutes after its break's end. Only a report, or a review once it's held, gives it an outcome. A held spot is never moved.
+- A caller gets a role only with one of that role's tokens. Only staff can review, and only playback can report or move a break. Loading each role's tokens, and who may use the other commands, are only tested.
+- A command succeeds only once the store says that it's saved. That a failed save is answered with `ERR unconfirmed`, and not `OK`, is only tested.
 
 ## What's checked as it runs
-The proved rules on histories, sending, contracts, and when lists are made or moved and that they're fixed are also checked at each save (`State.rules`), and a change that breaks one saves nothing. The checks of days, hours, spacing, daily limits, pace and the gap between breaks aren't repeated there.
+Before a break starts, no spot can be taken back if that would leave rivals side by side. That's checked at each save, and the check itself is only tested. Once the break has started, nothing checks it.
 
-Each save is also checked for leaving rivals side by side among the spots that remain in a break that hasn't started. It's proved that no command fails that check, and the check itself is tested.
+Each save also checks some of the proved rules again (`State.rules`): that lists, terms and histories are kept, that only owed spots are sent, and that lists are made and moved in time. A change that breaks one saves nothing. Days, hours, spacing, daily limits, pace and the gap between breaks aren't checked again.
 
-A few facts that span tables are assumed by the proofs and checked where they're used, such as that each spot in an old list has an attempt in that break, and aired for no more than its length, and that the attempts in a break that's moving haven't started.
+The proofs assume a few facts, which are checked where they're used. For example, each spot in a saved list has an attempt in that break, and aired for no more than its length.
 
 ## What's only tested
-Everything else, including the parser, which contracts can't fit, the order of urgency, the listings and tallies, which clock and zone the server goes by, the limits, clients that act at once, and that confirmed changes survive crashes and disk faults. So it's proved that an owed spot stays saved, and only tested that `UNPLACED` lists it. src/audit.tests checks the scheduling rules over random days of traffic, and test/run.py runs the built server with the largest contract, the hardest break and the longest campaigns.
+Everything else, including which error a refusal gets, which contracts can't fit, that `CANCEL` takes effect, the listings and tallies, the size limits, clients that act at once, and that confirmed changes survive crashes and disk faults. So it's proved that an owed spot stays saved, and only tested that `UNPLACED` lists it. src/audit.tests checks the scheduling rules over random days of traffic, and test/run.py runs the built server with the largest contract, the hardest break and the longest campaigns.
