@@ -29,3 +29,28 @@ These were settled as built in earlier tickets, and still behave that way:
 - `QUEUE` accepts 100 spots an hour apart in one five-hour evening.
 
 One small thing that the documents don't name: a start may have a fraction of a second, which `SPOT` leaves out. After a move to 20:10:00.5, it shows 20:10:00, and repeating `BREAK` with that gets `ERR exists`.
+
+## 2027-01-08, at 8b3ad4a (a second look, where the first didn't go)
+**No bug found.** The code is the same as above.
+
+### What I tried
+- Batches of requests sent at once, ending in an overlong, blank, unknown or half-sent line, or cut off by SIGTERM. Each saved change got its reply, in order. Also CR LF, odd staff names, a leap second, and starts and spacings with microseconds over a restart.
+- Writes that fail in the built server, and then work again. It answered `ERR unconfirmed`, showed nothing that wasn't saved, and recovered by itself. Also memory running out (5, below).
+- 25 kills while large contracts were being queued, and six copies of the folder taken while in use. No confirmed contract was lost or partly saved.
+- Going back to two earlier builds (1ccd9bf and 54d69ec) after a move, and then forward again, with both clean stops and kills. Nothing was lost. The older refuses the folder once a contract has options, and opened it when the new contract had none.
+- Nearly the most that the limits allow: 94 million spots in 9,425 contracts. They took 4 GB, a full break took 0.09 s, and a restart after a kill 72 s.
+- 2,000 silent strangers, with 20 staff connections that each sent 5,000 `BEHIND`s and read no reply. Playback still signed in and got its list, in 2.4 s at worst.
+
+These ran in a scratch copy that takes the time from each request, with the real store. Its save-time check on rivals was off, since that reads the real clock. The command's own check was on.
+- A year of traffic, with 12 restarts: 1,511 contracts, 26,352 breaks, 5,335 tries at a move and 40,290 attempts. Checked from the replies alone, no list broke a length, rival, hours, weekday, spacing, daily or pace rule. `HELD` was right each night, and `UNPLACED` ended with just the spots that never aired in full.
+- One spot clipped 17,000 times, under `daily=100`. A break still took under 0.1 s.
+- A clock that jumps ten months ahead and comes back, and one that steps back an hour after a report. Neither left a wrong record.
+
+### For the owner to decide
+The five questions above are still open. These are new. README.md or NOTES.md gives the rule behind each, so none counts as a bug, and I saw each one in the built server. Those likeliest to hurt come first.
+
+1. **A retry after a cut break can put rivals one second apart.** Break x lists Ford, Coke, Fiat. Ford airs, and the other two are reported as 0. A new break that starts a second after Ford ends is accepted, and lists Fiat and then Coke, though Coke first would have kept the rivals apart. Two ordinary breaks a second apart do the same. Is a second enough, or should a list avoid opening with a rival of the spot that has just aired?
+2. **When a game delays several breaks, the order of the moves matters.** With a spacing of `15m`, a/1 is in x at 20:00 and a/2 in y at 20:20. Moving x to 20:10 gets `ERR outside_terms`, which says "take the spots back instead", and doing so records a false miss. Moving y to 20:30 first lets both moves through. Should README.md tell playback to move the last break first, or the refusal say which term is in the way?
+3. **Hours that run past midnight don't count as one night.** With `22:00-02:00` and `days=fri`, a spot goes out at 00:30 on Thursday night, and not at 00:30 on Friday night. With `daily=1`, spots go out at both 23:50 and 00:10. Do contracts mean calendar days, or a broadcast day that ends in the early morning?
+4. **A spot that runs a second long can't be reported as it aired.** A report of 3 for a 2-second spot gets `ERR bad_seconds`, as does `2.0`. Unless playback then sends the contract's length, a spot that aired in full is left to be held. Should a longer report count as aired?
+5. **Once memory is full, no new break gets a list.** With `STET_MEMORY=128M`, that took 2.5 million spots. `BREAK` and `QUEUE` then get `ERR unconfirmed`, which says to send it again, and only the log says why. No command removes history, and `CANCEL` didn't help. It's a long way off, since the year above took about 15 MB. Should it have an error of its own?
