@@ -20,8 +20,11 @@ const settings: [Str] = [
 ]
 
 // Starts the server, and signs in on the connections "staff" and "playback".
-fn with_server(scenario: fn()) {
-  scenarios.run(main, settings: settings, () => {
+fn with_server(scenario: fn()) { with_server_in("Europe/Paris", scenario) }
+
+fn with_server_in(zone_name: Str, scenario: fn()) {
+  in_zone = settings.map(it => it.replace("Europe/Paris", zone_name))
+  scenarios.run(main, settings: in_zone, () => {
     sign_in("staff", :staff)
     sign_in("playback", :playback)
     scenario()
@@ -156,9 +159,9 @@ test "both roles can ask every query" {
 }
 
 // The steps take a little time, so this is only good to a few seconds.
-fn set_clock(paris_time: Str) {
-  move_clock(moment("2030-01-{paris_time}+01:00") - Moment.from_ms(checkpoint().at))
-}
+fn skip_to(at: Str) { move_clock(moment(at) - Moment.from_ms(checkpoint().at)) }
+
+fn set_clock(paris_time: Str) { skip_to("2030-01-{paris_time}+01:00") }
 
 test "the server goes by its own clock and zone, from a break to the list of unplaced spots" {
   with_server(() => {
@@ -445,5 +448,55 @@ test "when a spot is taken back as its break moves, it's missed once, at the bre
     expect moved == list_with_trucks or moved == Refusal.reported.reply()
     clock = if moved == list_with_trucks { "12:10" } else { "12:00" }
     expect send("staff", "SPOT trucks/1") == "OK 1\na 2900-01-01T{clock}:00+01:00 missed 0 reported"
+  })
+}
+
+// ## Monday, March 5, 2035, in New York
+
+// Takes a time such as "20:10:00".
+fn on_monday(clock: Str) -> Text { "2035-03-05T{clock}-05:00" }
+
+// It's 09:00, and the contract "a" has two spots.
+fn on_monday_morning(scenario: fn()) {
+  with_server_in("America/New_York", () => {
+    skip_to(on_monday("09:00:00"))
+    expect send("staff", "QUEUE a ford cars 30 2 2035-03-05 2035-03-09 00:00-24:00 0s") == "OK"
+    scenario()
+  })
+}
+
+fn list_of(spot: Str) -> Text { "OK 1\n{spot} 30 ford cars" }
+
+// Cuts the power, and signs in again on the connection "after".
+fn restart() {
+  power_loss()
+  start([])
+  sign_in("after", :playback)
+}
+
+test "a spot that's been clipped three times stays owed over a restart, and isn't sent again" {
+  on_monday_morning(() => {
+    for (hour, connection, verb, seconds) in [
+      (10, "playback", "REPORT", 29),
+      (11, "playback", "REPORT", 0),
+      (12, "playback", "REPORT", 10),
+      (13, "staff", "REVIEW", 29),
+    ] {
+      expect send("playback", "BREAK b{hour} {on_monday("{hour}:00:00")} 30") == list_of("a/1")
+      skip_to(on_monday("{hour}:30:00"))
+      expect send(connection, "{verb} b{hour} a/1 {seconds}").starts_with("OK")
+    }
+
+    restart()
+    expect send("after", "BREAK b14 {on_monday("14:00:00")} 30") == list_of("a/2")
+    skip_to(on_monday("14:30:00"))
+    expect send("after", "REPORT b14 a/2 30") == "OK aired"
+    expect send("after", "BREAK b15 {on_monday("15:00:00")} 30") == "OK 0"
+    expect send("after", "BEHIND") == "OK 1\na ford 2035-03-09 1 0"
+    expect send("after", "CONTRACT a") == "OK waiting=1 sent=0 held=0 aired=1 unplaced=0 canceled=0"
+    expect send("after", "UNPLACED") == "OK 0"
+
+    skip_to("2035-03-10T00:00:00-05:00")
+    expect send("after", "UNPLACED") == "OK 1\na/1 ford 2035-03-09 4"
   })
 }
