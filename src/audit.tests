@@ -49,11 +49,22 @@ test "random days of campaigns with options keep every rule" (seed: u32) {
   run_days(seed, has_options: true)
 }
 
+test "random days in which few spots air in full keep every rule" (seed: u32) {
+  var rng = random.new(seed)
+  var audit = with_orders(edit rng, has_options: rng.below(2) == 0)
+  for step in 0..24 {
+    audit.call(audit.pick_slot(edit rng, "b{step}"))
+    audit.wait(2 * hour)
+    audit.settle_some(edit rng, is_mostly_short: true)
+    audit.check_behind()
+  }
+
+  audit.check_the_end()
+}
+
 fn run_days(seed: u32, has_options: Bool) {
   var rng = random.new(seed)
-  var audit = Audit { desk: Desk { state: State { zone_name: "Asia/Kolkata" }, now: moment_at(0) } }
-  while audit.orders.size < 8 { audit.queue(edit rng, has_options) }
-
+  var audit = with_orders(edit rng, has_options)
   for step in 0..120 {
     match rng.below(12) {
       0 | 1 => audit.wait(pick(edit rng, [60, 900, hour, 12 * hour]))
@@ -70,11 +81,13 @@ fn run_days(seed: u32, has_options: Bool) {
     if step % 8 == 0 { audit.check_behind() }
   }
 
-  audit.check_unplaced()
-  audit.check_tallies()
-  audit.wait(9 * day)
-  audit.check_unplaced()
-  audit.check_tallies()
+  audit.check_the_end()
+}
+
+fn with_orders(edit rng: random.Rng, has_options: Bool) -> Audit {
+  var audit = Audit { desk: Desk { state: State { zone_name: "Asia/Kolkata" }, now: moment_at(0) } }
+  while audit.orders.size < 8 { audit.queue(edit rng, has_options) }
+  audit
 }
 
 fn pick(edit rng: random.Rng, choices: [Int]) -> Int { choices[rng.below(choices.size)] }
@@ -249,10 +262,11 @@ fn Audit.move(edit self, edit rng: random.Rng) {
   }
 }
 
-fn Audit.settle_some(edit self, edit rng: random.Rng) {
+fn Audit.settle_some(edit self, edit rng: random.Rng, is_mostly_short: Bool = false) {
   for i, play in copy @plays {
     if play.aired is not none or rng.below(3) == 0 { continue }
-    seconds = pick(edit rng, [0, play.order.length - 1, play.order.length])
+    var seconds = pick(edit rng, [0, play.order.length - 1, play.order.length])
+    if is_mostly_short and seconds == play.order.length and rng.below(4) > 0 { seconds = 1 }
     verb = if rng.below(3) == 0 { "REVIEW" } else { "REPORT" }
     reply = @desk.send("{verb} {play.slot.name} {play.spot} {seconds}")
     if verb == "REVIEW" and not play.is_overdue(@now) {
@@ -287,6 +301,8 @@ fn Order.permits(self, second: Int) -> Bool {
   @permitted_days().has(second / day)
     and (second / hour - @opening_hour).floor_mod(24) < @open_hours
 }
+
+fn Play.is_clipped(self) -> Bool { @aired is some(seconds) and 0 < seconds < @order.length }
 
 fn Play.is_overdue(self, now: Int) -> Bool { @aired is none and now >= @slot.end + 900 }
 
@@ -335,7 +351,10 @@ fn Audit.refusal_to_move(self, from: Slot, to: Slot) -> Text? {
 }
 
 fn Audit.may_send(self, order: Order, spot: Str, slot: Slot) -> Bool {
-  @keeps_terms(order, spot, slot) and not @canceled.has(order.name) and @is_owed(spot)
+  @keeps_terms(order, spot, slot)
+    and not @canceled.has(order.name)
+    and @is_owed(spot)
+    and @plays.count(play => play.spot == spot and play.is_clipped()) < 3
 }
 
 // A break here is no longer than any gap in the hours, so it's enough to test its ends.
@@ -441,4 +460,13 @@ fn Audit.check_tallies(edit self) {
 
     expect @desk.send("CONTRACT {order.name}") == "OK {counts.join(" ")}"
   }
+}
+
+// Every spot is accounted for, both now and once all of the campaigns are over.
+fn Audit.check_the_end(edit self) {
+  @check_unplaced()
+  @check_tallies()
+  @wait(9 * day)
+  @check_unplaced()
+  @check_tallies()
 }

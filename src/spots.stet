@@ -8,6 +8,9 @@ import ./refusal { Refusal }
 // How long playback has to report on a spot, from the end of its break.
 const time_to_report = 15m
 
+// A spot that's clipped this often is probably too short, and would be clipped in any break.
+const max_clips = 3
+
 pub type AiredSeconds = Int where 0 <= it <= names.max_length
 
 pub type Witness = playback | reviewer(name: Text)
@@ -49,6 +52,18 @@ pub fn Spot.needs_a_break(self) -> Bool {
   }
 
   @stage() is :unsent | :fell_short(_)
+}
+
+// Such a spot is still owed, but it isn't sent again.
+pub fn Spot.is_clipped_too_often(self) -> Bool {
+  claim result == (@times_clipped() >= 3)
+
+  @placements.count(it => it.outcome is some(outcome) and @verdict(outcome) is :clipped)
+    >= max_clips
+}
+
+pub spec fn Spot.times_clipped(self) -> Int {
+  @placements.count(it => it.outcome is some(outcome) and 0 < outcome.seconds < @length)
 }
 
 pub fn Spot.is_held(self, now: Moment) -> Bool {

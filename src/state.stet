@@ -169,6 +169,15 @@ pub State is saved_state.Stored {
       tx.keeps_rule("a spot is only sent in a new list, and only if it's owed", sends_are_listed)
     proved require kept_sends
 
+    make_goods_end = after.spots.all_changes(before.spots, (_, earlier, later) => {
+      earlier is not some(was)
+        or later?.placements.size == was.placements.size
+        or not was.is_clipped_too_often()
+    })
+
+    kept_clips = tx.keeps_rule("a spot that's been clipped three times isn't sent", make_goods_end)
+    proved require kept_clips
+
     lists_are_recorded = after.breaks.all_changes(before.breaks, (name, _, later) => {
       later is not some(sent) or sent.lineup.entries.all(entry => {
         after.spots.get(entry.spot) is some(spot)

@@ -135,6 +135,22 @@ test "one change can't write off a held spot and replace it" {
   }) == send_rule
 }
 
+test "no change can send a spot that's been clipped three times or more" {
+  var desk = desk_after_break(0)
+  clips = each(2, 3, 4)
+  _ = desk.state.spots.update(ford, spot => {
+    for i in 0..clips {
+      spot.send("clip{i}", later_span)
+      spot.settle("clip{i}", Outcome { seconds: 29, witness: :playback }, later_span.end())
+    }
+  })
+
+  expect desk.broken_rule(state => {
+    send_ford(edit state)
+    save_list(edit state, [ford])
+  }) == if clips == 2 { "none" } else { "a spot that's been clipped three times isn't sent" }
+}
+
 test "no change can take back just the spot between two rivals" {
   var desk = Desk {}
   for name in ["ford", "fiat"] { desk.queue(name, category: "cars") }
