@@ -151,6 +151,13 @@ fn call_break(edit state: State, name: Name, span: Span, now: Moment) -> Lineup 
       and are_sent(old state.spots, state.spots, result.entries, name, span)
   }
 
+  // None of them has been clipped three times.
+  claim if succeeds and not (old state).breaks.has(name) {
+    every entry in result.entries {
+      (old state).spots.row(entry.spot) is some(was) and not was.is_clipped_too_often()
+    }
+  }
+
   // A list is only given again while none of its spots can have gone to another break.
   claim if succeeds and (old state).breaks.has(name) {
     identical(state, old state)

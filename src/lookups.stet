@@ -54,14 +54,14 @@ proof fn keys_are_in_date_order(last_day: time.Date, name: Name, day: time.Date)
   claim is_key_before(last_day, name, day) == (last_day < day)
 }
 
-// Of the contract's spots up to number `last` that need a make-good, the one missed earliest.
+// Of the contract's spots up to number `last` that await a make-good, the one missed earliest.
 pub fn first_missed(state: State, contract: Name, last: Int) -> SpotId? {
   claim if result is some(id) {
-    id.contract == contract and id.number <= last and fell_short(state, id)
+    id.contract == contract and id.number <= last and awaits_make_good(state, id)
   }
 
   claim every id: SpotId {
-    if id.contract == contract and id.number <= last and fell_short(state, id) {
+    if id.contract == contract and id.number <= last and awaits_make_good(state, id) {
       result is not none
     }
   }
@@ -77,11 +77,12 @@ pub fn first_missed(state: State, contract: Name, last: Int) -> SpotId? {
   missed.first_where(id => id.number <= last)
 }
 
-// The spot is known to have aired for less than its length in the last break that it was sent to.
-pub spec fn fell_short(state: State, id: SpotId) -> Bool {
+// The spot is known to have aired for less than its length in the last break that it was sent to,
+// and hasn't been clipped three times.
+pub spec fn awaits_make_good(state: State, id: SpotId) -> Bool {
   spot = state.spots.row(id) else return false
   latest = spot.placements.last() else return false
-  latest.outcome is some(outcome) and outcome.seconds < spot.length
+  latest.outcome is some(outcome) and outcome.seconds < spot.length and spot.times_clipped() < 3
 }
 
 // Of the contract's spots up to number `last`, the first that's never been sent.

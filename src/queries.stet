@@ -73,6 +73,7 @@ fn behind(state: State, after: Name?, now: Moment) -> List<Text> {
     name = contract.key()
     terms = contract.value().terms
     make_goods = state.spots.all_by(it => it.missed_at).under(name).count()
+      + state.spots.count_by(it => it.clipped_too_often, name)
     overdue = count_unsent(state, name, terms.last_due_before(today))
     if make_goods == 0 and overdue == 0 { continue }
     lines.push("{name} {terms.advertiser} {terms.campaign.last_day} {make_goods} {overdue}")

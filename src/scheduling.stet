@@ -3,7 +3,7 @@
 import ./airtime { Day, LocalMinute, Span }
 import ./contracts { Terms }
 import ./lineups { Entry, Lineup }
-import ./lookups { Attempt, counts_on, fell_short, is_open, is_unsent }
+import ./lookups { Attempt, counts_on, awaits_make_good, is_open, is_unsent }
 import ./names { Name, SpotId, SpotNumber }
 import ./state { Break, State }
 
@@ -92,8 +92,10 @@ pub spec fn is_within_terms(state: State, span: Span, id: SpotId, moving: Name?)
       or not has_attempts(state, id.contract, day, limit, moving))
 }
 
-// The spot is owed, and no list is waiting to play it.
-spec fn is_free(state: State, id: SpotId) -> Bool { is_unsent(state, id) or fell_short(state, id) }
+// The spot is owed and may be sent, and no list is waiting to play it.
+spec fn is_free(state: State, id: SpotId) -> Bool {
+  is_unsent(state, id) or awaits_make_good(state, id)
+}
 
 // A break has one spot of a contract, and an unsent one never takes the turn of a make-good.
 spec fn takes_turn_of(state: State, chosen: SpotId, owed: SpotId) -> Bool {

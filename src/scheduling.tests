@@ -178,6 +178,22 @@ test "of a contract's make-goods, the one that was missed earliest goes first" {
   expect desk.call("d", "01T15:00") == "ford/1"
 }
 
+test "a spot that's been clipped three times holds up no make-good, and gives no priority" {
+  var desk = Desk {}
+  desk.queue("coke", hours: "20:00-24:00")
+  desk.queue("ford", count: 3, hours: "10:00-13:00,20:00-21:00")
+  for hour in 10..=12 {
+    expect desk.call("b{hour}", "01T{hour}:00") == "ford/1"
+    desk.set_time("01T{hour}:02")
+    expect desk.send("REPORT b{hour} ford/1 {each(1, 29)}") == "OK clipped"
+  }
+
+  expect desk.call("a", "01T20:00") == "coke/1 ford/2"
+  expect desk.send("REPORT a ford/2 0") == "OK missed"
+  expect desk.send("BEHIND") == "OK 1\nford ford 2027-03-07 2 0"
+  expect desk.call("b", "01T20:30") == "ford/2"
+}
+
 test "a make-good goes before other contracts, unless they have less time left" {
   var desk = Desk {}
   desk.queue("coke", hours: "13:00-15:00")

@@ -31,7 +31,8 @@ pub data SpotIndexes {
   needs_a_break: store.Index<Name>,
   unsent: store.Index<Name>,
   unreported: store.Index<SpotId>,
-  missed_at: store.Index<(Name, Moment)>,  // the spots that need a make-good
+  missed_at: store.Index<(Name, Moment)>,  // the spots that need a make-good, and may have one
+  clipped_too_often: store.Index<Name>,    // those that need one, and may not
   on_air_at: store.Index<(Name, Moment)>,  // each placement that viewers may have seen, or may see
 }
 
@@ -40,6 +41,7 @@ pub SpotIndexes is store.Indexes<SpotId, Spot> {
     if spot.needs_a_break() { @needs_a_break.add(id.contract) }
     match spot.stage() {
       :unsent => @unsent.add(id.contract)
+      :fell_short(_) if spot.is_clipped_too_often() => @clipped_too_often.add(id.contract)
       :fell_short(span) => @missed_at.add((id.contract, span.start))
       :unreported(_) => @unreported.add(id)
       :aired => {}
