@@ -1,4 +1,4 @@
-import ./desk { Desk, in_new_york, moment, new_york_time }
+import ./desk { Desk, in_new_york, moment, new_york_time, on_monday }
 
 const trucks = "QUEUE trucks ford cars 30 1 2027-03-01 2027-03-07 06:00-22:00 1h"
 
@@ -286,9 +286,6 @@ test "a contract can't be canceled after its campaign" {
 
 const list_x = "OK 2\na/1 30 ford cars\nb/1 15 coke soda"
 
-// Takes a time such as "20:10:00".
-fn on_monday(clock: Str) -> Text { "2035-03-05T{clock}-05:00" }
-
 // It's 09:00, and the break x is at 20:00.
 fn with_break_x() -> Desk {
   var desk = in_new_york()
@@ -376,4 +373,46 @@ test "a break with no spots can be moved" {
   expect desk.send("BREAK x {on_monday("20:00:00")} 60") == "OK 0"
   expect desk.move_x("20:10:00") == "OK 0"
   expect desk.send("BREAK x {on_monday("20:00:00")} 60") == "ERR exists"
+}
+
+// ## Rivals in close breaks
+
+const ford_list = "OK 1\nf/1 30 ford cars"
+const fiat_list = "OK 1\nv/1 30 fiat cars"
+
+// Each of these contracts has one spot, which may air at any time from Monday to Friday.
+fn with_spots(products: [Str]) -> Desk {
+  var desk = in_new_york()
+  for product in products {
+    expect desk.send("QUEUE {product} 30 1 2035-03-05 2035-03-09 00:00-24:00 0s") == "OK"
+  }
+
+  desk
+}
+
+test "a retry just after a cut break leaves out the rivals of what aired" {
+  var desk = with_spots(["f ford cars", "v fiat cars", "c coke soda"])
+  expect desk.call_at("05T20:00", 90) == "f/1 c/1 v/1"
+  desk.now = moment(on_monday("20:00:30"))
+  for airing in ["f/1 30", "c/1 0", "v/1 0"] {
+    expect desk.send("REPORT 05t2000 {airing}").starts_with("OK")
+  }
+
+  expect desk.send("BREAK retry {on_monday("20:00:31")} 60") == "OK 1\nc/1 30 coke soda"
+  expect desk.send("BREAK next {on_monday("20:01:32")} 30") == fiat_list
+}
+
+test "rivals' breaks are 30 seconds apart, whether they're called for or moved" {
+  var desk = with_spots(["f ford cars", "v fiat cars"])
+  expect desk.send("BREAK x {on_monday("20:00:00")} 30") == ford_list
+  if each(false, true) { expect desk.send("CANCEL f") == "OK" }
+  (later, earlier) = each(("20:00:59", "19:59:01"), ("20:00:59.999999", "19:59:00.000001"))
+  expect desk.send("BREAK later {on_monday(later)} 30") == "OK 0"
+  expect desk.send("BREAK earlier {on_monday(earlier)} 30") == "OK 0"
+  expect desk.send("BREAK y {on_monday("20:01:00")} 30") == fiat_list
+
+  expect desk.send("MOVE y {on_monday(each(later, earlier))}") == "ERR overlap"
+  expect desk.move_x("20:00:01") == "ERR overlap"
+  expect desk.send("REPORT x f/1 0") == "OK missed"
+  expect desk.send("MOVE y {on_monday(later)}") == fiat_list
 }

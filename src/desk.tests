@@ -64,6 +64,9 @@ pub fn new_york_time(at: Str) -> Moment {
   moment("2035-03-{at}:00{if at < "11T02:00" { "-05:00" } else { "-04:00" }}")
 }
 
+// Takes a time on the 5th, such as "20:10:00".
+pub fn on_monday(clock: Str) -> Text { "2035-03-05T{clock}-05:00" }
+
 // Calls for a break that's named after its start, such as "05t1000". Returns its spots.
 pub fn Desk.call_at(edit self, start: Str, length: Int = 30) -> Text {
   name = start.lower_ascii().replace(":", "")

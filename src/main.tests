@@ -4,7 +4,7 @@ import server/scenarios {
   checkpoint, count_writes_containing, move_clock, power_loss, send_sigterm, set_disk_fault, start,
   wait, write_bytes,
 }
-import ./desk { moment }
+import ./desk { moment, on_monday }
 import ./refusal { Refusal }
 
 with scenarios
@@ -452,9 +452,6 @@ test "when a spot is taken back as its break moves, it's missed once, at the bre
 }
 
 // ## Monday, March 5, 2035, in New York
-
-// Takes a time such as "20:10:00".
-fn on_monday(clock: Str) -> Text { "2035-03-05T{clock}-05:00" }
 
 // It's 09:00, and the contract "a" has two spots.
 fn on_monday_morning(scenario: fn()) {
