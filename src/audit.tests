@@ -178,7 +178,10 @@ fn Audit.pick_slot(self, edit rng: random.Rng, name: Str, given_length: Int? = n
     edges += [
       play.slot.start,
       play.cue + (play.aired else 0),
+      play.cue + (play.aired else 0) + 30,
       play.slot.end,
+      play.slot.end + 30,
+      play.slot.start - length - 30,
       play.slot.end + play.order.spacing,
       play.slot.start - length - play.order.spacing,
     ]
@@ -208,7 +211,7 @@ fn Audit.call(edit self, slot: Slot) {
     return
   }
 
-  if @plays.any(play => play.is_in_the_way_of(slot)) {
+  if @plays.any(play => play.comes_within(1, slot)) {
     expect reply == "ERR overlap"
     return
   }
@@ -286,6 +289,10 @@ fn Audit.settle_some(edit self, edit rng: random.Rng, is_mostly_short: Bool = fa
 
 fn Order.spots(self) -> List<Text> { List.filled_by(@count, i => "{@name}/{i + 1}") }
 
+fn Order.competes_with(self, other: Order) -> Bool {
+  @category == other.category and @advertiser != other.advertiser
+}
+
 fn Order.permitted_days(self) -> List<Int> {
   dates = List.filled_by(@last_day - @first_day + 1, i => @first_day + i)
   dates.filter(date => @weekdays is not some(named) or named.has(date % 7))
@@ -306,18 +313,24 @@ fn Play.is_clipped(self) -> Bool { @aired is some(seconds) and 0 < seconds < @or
 
 fn Play.is_overdue(self, now: Int) -> Bool { @aired is none and now >= @slot.end + 900 }
 
-fn Play.is_in_the_way_of(self, slot: Slot) -> Bool {
+fn Play.comes_within(self, gap: Int, slot: Slot) -> Bool {
   until = if @aired is some(seconds) { @cue + seconds } else { @slot.end }
-  @aired != 0 and @slot.start <= slot.end and slot.start <= until
+  @aired != 0 and @slot.start - slot.end < gap and slot.start - until < gap
+}
+
+fn Audit.has_close_rival(self, order: Order, slot: Slot) -> Bool {
+  @plays.any(near => {
+    near.slot.name != slot.name
+      and near.comes_within(30, slot)
+      and @plays.any(it => it.slot == near.slot and it.aired != 0 and it.order.competes_with(order))
+  })
 }
 
 fn Audit.has_ended(self, order: Order) -> Bool { order.last_day < @now / day }
 
 fn is_playable(list: [Order], slot: Slot) -> Bool {
   for i in 1..list.size {
-    if list[i - 1].category == list[i].category and list[i - 1].advertiser != list[i].advertiser {
-      return false
-    }
+    if list[i - 1].competes_with(list[i]) { return false }
   }
 
   slot.start + list.sum(order => order.length) <= slot.end
@@ -342,7 +355,8 @@ fn Audit.refusal_to_move(self, from: Slot, to: Slot) -> Text? {
   if @is_reported(from) { return "ERR reported" }
   if to == from { return none }
   if min(from.start, to.start) < @now { return "ERR started" }
-  if @plays.any(play => play.slot != from and play.is_in_the_way_of(to)) { return "ERR overlap" }
+  if @plays.any(play => play.slot != from and play.comes_within(1, to)) { return "ERR overlap" }
+  if @plays.any(it => it.slot == from and @has_close_rival(it.order, to)) { return "ERR overlap" }
   if @plays.any(play => play.slot == from and not @keeps_terms(play.order, play.spot, to)) {
     return "ERR outside_terms"
   }
@@ -377,6 +391,7 @@ fn Audit.last_play(self, spot: Str) -> read Play? { @plays.last_where(play => pl
 
 // The make-good that has waited longest, or else the first spot that's never been sent.
 fn Audit.next_spot(self, order: Order, slot: Slot) -> Text? {
+  if @has_close_rival(order, slot) { return none }
   allowed = order.spots().filter(spot => @may_send(order, spot, slot))
   allowed.min_by(spot => @last_play(spot)?.slot.start else Int.max_value())
 }

@@ -65,7 +65,7 @@ pub spec fn Lineup.has_no_place_for(self, entry: Entry) -> Bool {
 }
 
 // It doesn't call `compete`, so that a slip there can't also excuse leaving a spot out.
-spec fn is_rival(neighbor: Entry?, entry: Entry) -> Bool {
+pub spec fn is_rival(neighbor: Entry?, entry: Entry) -> Bool {
   neighbor is some(other)
     and other.category == entry.category
     and other.advertiser != entry.advertiser

@@ -264,14 +264,31 @@ pub fn runs_into_another_break(state: State, span: Span, moving: Name?) -> Bool 
 
 // Viewers get a second or more of something else between this break and any other's spots.
 pub spec fn stands_apart(state: State, span: Span, moving: Name?) -> Bool {
-  every name: Name {
-    if name != moving
-        and state.breaks.row(name) is some(other)
-        and other.span.start - span.end() < 1s {
-      every i in 0..other.lineup.entries.size {
-        if latest_end(state, name, other, i) is some(end) { span.start - end >= 1s }
+  every name: Name { name == moving or not comes_within(state, name, 1s, span) }
+}
+
+// A break that's less than 30 seconds away has a rival of this entry, which wasn't wholly missed.
+pub spec fn has_close_rival(state: State, span: Span, entry: Entry, moving: Name?) -> Bool {
+  any name: Name {
+    name != moving
+      and comes_within(state, name, 30s, span)
+      and state.breaks.row(name) is some(other)
+      and any rival in other.lineup.entries {
+        lineups.is_rival(rival, entry) and not was_missed(state, name, rival.spot)
       }
-    }
+  }
+}
+
+spec fn was_missed(state: State, break_name: Name, id: SpotId) -> Bool {
+  spot = state.spots.row(id) else return false
+  spot.placements.first_where(it => it.break_name == break_name)?.outcome?.seconds == 0
+}
+
+// The span is less than `gap` from a saved break, which lasts until its spots have left the air.
+spec fn comes_within(state: State, name: Name, gap: Duration, span: Span) -> Bool {
+  other = state.breaks.row(name) else return false
+  other.span.start - span.end() < gap and any i in 0..other.lineup.entries.size {
+    latest_end(state, name, other, i) is some(end) and span.start - end < gap
   }
 }
 

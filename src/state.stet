@@ -204,7 +204,7 @@ pub State is saved_state.Stored {
     kept_zone = tx.keeps_rule("the time zone never changes under a contract", zone_is_fixed)
     proved require kept_zone
 
-    // These two alone aren't checked at a save, since they range over every spot of each contract.
+    // These alone aren't checked at a save, since they range over every spot or every break.
     if not tx.skips_proof {
       proved require every name: Name {
         if before.breaks.row(name) is none and after.breaks.row(name) is some(sent) {
@@ -220,6 +220,15 @@ pub State is saved_state.Stored {
           sent.lineup.entries.all(
             it => scheduling.is_within_terms(before, sent.span, it.spot, name)
           ) and scheduling.stands_apart(before, sent.span, name)
+        }
+      }
+
+      // No new or moved list has a rival in a close break.
+      proved require every name: Name {
+        if after.breaks.row(name) is some(sent) and before.breaks.row(name)?.span != sent.span {
+          every entry in sent.lineup.entries {
+            not scheduling.has_close_rival(before, sent.span, entry, name)
+          }
         }
       }
     }
