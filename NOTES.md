@@ -5,11 +5,11 @@
 
 ## Rules that must always hold
 1. A break never runs over its length.
-2. Competing advertisers are never side by side.
+2. Competing advertisers are never side by side. No new or moved list has a rival in a close break, unless that rival was wholly missed.
 3. Every spot, make-good or not, goes out within its contract's dates and hours, and keeps its spacing.
 4. No spot, make-good or not, goes out on a day that isn't permitted, over its daily limit or, if paced, before its due day.
 5. A spot with no airing report is never replaced until someone has reviewed it, and one that aired in full is never sent again.
-6. A spot that all of its terms allow is never passed over while a list that's being made has a place for it, except by rule 9. So a missed or clipped spot goes into a later break if there's such a one.
+6. A spot that all of its terms allow is never passed over while a list that's being made has a place for it, except by rules 2 and 9. So a missed or clipped spot goes into a later break if there's such a one.
 7. No spot is lost. One that its terms hold back is waiting until its campaign ends, and one that's still owed then is listed as unplaced. Whatever the server has confirmed survives a crash.
 8. A move never adds an attempt to a spot, or changes a list's spots or their order. Sending a confirmed move again changes nothing.
 9. A spot that's on record as clipped three times or more, by reports or reviews, is never sent again. It holds up no other spot, and it's waiting until its campaign ends, and then unplaced.
@@ -32,8 +32,9 @@
 - A break is filled in that order, and not to leave the fewest seconds unused. A list isn't rearranged to fit in another spot, so Ford, Coke, Ford has no place for Fiat.
 - A break has at most one spot of each contract, and a contract's make-goods go before its unsent spots. The one that was missed earliest goes first. A spot that isn't due yet never holds up one that is.
 - A break is refused if it overlaps another that has spots, or is less than a second from it. Once all of those have outcomes, the time after the last that aired is free again.
+- The 30 seconds of a close break are measured in the same way. A rival there counts even if its contract is canceled.
 - Calling for a break again gives the same list, until one of its spots has an outcome. Then it's refused.
-- A list from an earlier build may have a spot that was already clipped three times. It keeps that spot when it's called for again or moved, since neither is a new attempt.
+- A list from an earlier build may have a spot that was already clipped three times. It keeps that spot when it's called for again or moved, since neither is a new attempt. It may also have a rival in a close break, and can then only move to a time that has none.
 - The server can't tell if a list is played at another time than its break's.
 
 ### Moves

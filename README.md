@@ -69,7 +69,9 @@ An unknown, repeated or malformed option gets `ERR bad_option`, and a contract w
 
 A spot that's been clipped three times, by reports or reviews, is never sent again, since its file is probably too short. Wholly missed attempts don't count. It holds up no other spot, and it's waiting until its campaign ends, and then unplaced.
 
-After a `MOVE`, reports, `HELD`, `SPOT` and a repeated `BREAK` all go by the new start. A move gets `ERR reported` once any spot in the list has an outcome, `ERR started` if the old or the new start has passed, and `ERR overlap` if it's too close to another break. It gets `ERR outside_terms` if a spot would break its contract's dates, hours, spacing or options. A refused move changes nothing, and playback can still take the spots back and call for a new break.
+Any two breaks with spots are at least a second apart, and they're *close* if they're less than 30 seconds apart. A new list leaves out each spot that has a rival anywhere in a close break, earlier or later, unless that rival is on record as wholly missed there. The spot stays waiting.
+
+After a `MOVE`, reports, `HELD`, `SPOT` and a repeated `BREAK` all go by the new start. A move gets `ERR reported` once any spot in the list has an outcome, `ERR started` if the old or the new start has passed, and `ERR overlap` if it's less than a second from another break, or one of its spots would have a rival in a close one. It gets `ERR outside_terms` if a spot would break its contract's dates, hours, spacing or options. A refused move changes nothing, and playback can still take the spots back and call for a new break.
 
 In `BEHIND`, `make-goods` counts the missed or clipped spots that are waiting, even those that have been clipped three times. `overdue` counts the never-sent spots whose due day is before today, even without `pace=even`. A contract is listed if either is above 0.
 
@@ -92,6 +94,7 @@ These hold for today's commands, and for any that's added later:
 - Each spot in a new list has its contract's length, advertiser and category. That contract isn't canceled, and has no other spot in the list.
 - Each spot in a new or moved list keeps its contract's terms. The whole break is within the permitted days and hours, and keeps the spacing from that contract's other attempts. No daily limit is exceeded, and no paced spot goes before its due day.
 - A new or moved break is at least a second away from the spots of every other list. A wholly missed spot doesn't count, and a clipped one counts only for the seconds that it aired.
+- No spot in a new or moved list has a rival in a break that's less than 30 seconds away, measured in that way, unless that rival was wholly missed there.
 - A list is only made before its break starts, so a make-good never goes into a break that's under way or over.
 - A break only moves before it starts, to a time that hasn't passed, and while none of its spots has an outcome. It keeps its length, and its attempts move with it. A move adds no attempt, and nothing else changes an attempt's time.
 - A spot is only sent if it's new, or already on record as missed or clipped. So one that's unreported, or aired in full, never goes to another break. Nor does one that's been clipped three times.
@@ -100,11 +103,11 @@ These hold for today's commands, and for any that's added later:
 - A cancellation is final, and can't come after the campaign's last day. Working out today's date for that is only tested.
 
 These hold for today's commands:
-- A new list never passes over an owed spot that its terms allow, unless it's been clipped three times, or the list has another spot of that contract or no place for it. A list has no place if it has 100 spots, has too few seconds left, or could only take the spot beside a rival. It isn't rearranged to make one. Which contracts win a full break is only tested.
+- A new list never passes over an owed spot that its terms allow, unless it's been clipped three times, it has such a rival in a close break, or the list has another spot of that contract or no place for it. A list has no place if it has 100 spots, has too few seconds left, or could only take the spot beside a rival. It isn't rearranged to make one. Which contracts win a full break is only tested.
 - A contract's unsent spot never goes instead of one of its make-goods that's allowed too.
 - Pacing holds back none of a contract's spots on its last permitted day.
-- Unless saving fails, a valid call for a new break is refused only if the break has started or is too close to another.
-- Unless saving fails, a valid move of a break with no outcomes is refused only if either start has passed, it's too close to another break, or a spot's terms don't allow it. A move to the start that it already has is accepted at any time, and changes nothing.
+- Unless saving fails, a valid call for a new break is refused only if the break has started or is less than a second from another.
+- Unless saving fails, a valid move of a break with no outcomes is refused only if either start has passed, it's less than a second from another break, a spot would have a rival in a close break, or a spot's terms don't allow it. A move to the start that it already has is accepted at any time, and changes nothing.
 - A confirmed move is saved with its new start, and changes no spot outside its list. A refused move changes nothing, though one that gets `ERR unconfirmed` may have been saved.
 - Playback's reply is made from the saved list, and a list is only given again while none of its spots has an outcome.
 - A confirmed report or review has its seconds on record, and changes no other spot. That a valid one is accepted, and whose name is recorded with it, are only tested.
@@ -115,7 +118,7 @@ These hold for today's commands:
 ## What's checked as it runs
 Before a break starts, no spot can be taken back if that would leave rivals side by side. That's checked at each save, and the check itself is only tested. Once the break has started, nothing checks it.
 
-Each save also checks some of the proved rules again (`State.rules`): that lists, terms and histories are kept, that only owed spots are sent, and none that's been clipped three times, and that lists are made and moved in time. A change that breaks one saves nothing. Days, hours, spacing, daily limits, pace and the gap between breaks aren't checked again.
+Each save also checks some of the proved rules again (`State.rules`): that lists, terms and histories are kept, that only owed spots are sent, and none that's been clipped three times, and that lists are made and moved in time. A change that breaks one saves nothing. Days, hours, spacing, daily limits, pace, the gap between breaks and rivals in close breaks aren't checked again.
 
 The proofs assume a few facts, which are checked where they're used. For example, each spot in a saved list has an attempt in that break, and aired for no more than its length.
 

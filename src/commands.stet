@@ -270,6 +270,9 @@ fn move_break(edit state: State, name: Name, start: Moment, now: Moment) -> Line
       == (start == was.span.start
         or (min(start, was.span.start) >= now
           and scheduling.stands_apart(old state, span, name)
+          and not was.lineup.entries.any(
+            it => scheduling.has_close_rival(old state, span, it, name)
+          )
           and was.lineup.entries.all(
             it => scheduling.is_within_terms(old state, span, it.spot, name)
           )))
@@ -282,6 +285,10 @@ fn move_break(edit state: State, name: Name, start: Moment, now: Moment) -> Line
 
   span = Span { ..sent.span, start }
   if scheduling.runs_into_another_break(state, span, name) { fail Refusal.overlap }
+  if scheduling.moves_close_to_rival(state, name, sent.lineup.entries, span) {
+    fail Refusal.overlap
+  }
+
   if not scheduling.terms_allow_move(state, name, sent.lineup.entries, span) {
     fail Refusal.outside_terms
   }

@@ -100,30 +100,33 @@ test "calling for a break again gives the same list, even once it has started" {
 
 test "a break can't overlap or touch another" {
   var desk = Desk {}
-  for name in ["ford", "fiat"] { desk.queue(name, category: "cars") }
+  desk.queue("ford")
   expect desk.call("a", "01T12:00") == "ford/1"
+  desk.queue("coke")
   expect desk.call("b", each("01T11:58", "01T12:00", "01T12:01", "01T12:02")) == "ERR overlap"
-  expect desk.call("b", "01T11:58", 119) == "fiat/1"
+  expect desk.call("b", "01T11:58", 119) == "coke/1"
 }
 
 test "a break can't lie inside the longest one, or touch its end" {
   var desk = Desk {}
-  for name in ["ford", "fiat"] { desk.queue(name, category: "cars") }
+  desk.queue("ford")
   expect desk.call("a", "01T12:00", 3_600) == "ford/1"
+  desk.queue("coke")
   expect desk.call("b", each("01T12:06", "01T12:57", "01T13:00")) == "ERR overlap"
-  expect desk.send("BREAK b 2027-03-01T13:00:01Z 60") == "OK 1\nfiat/1 30 fiat cars"
+  expect desk.send("BREAK b 2027-03-01T13:00:01Z 60") == "OK 1\ncoke/1 30 coke coke"
 }
 
 test "a fraction of a second doesn't separate two breaks" {
   var desk = Desk {}
-  for name in ["ford", "fiat"] { desk.queue(name, category: "cars") }
+  desk.queue("ford")
   expect desk.call("a", "01T12:00", 3_600) == "ford/1"
+  desk.queue("coke")
   for start in ["11:59:29.001", "11:59:29.999", "13:00:00.001", "13:00:00.999"] {
     expect desk.send("BREAK b 2027-03-01T{start}Z 30") == "ERR overlap"
   }
 
   expect desk.send("BREAK b 2027-03-01T{each("11:59:28.999", "13:00:01.001")}Z 30")
-    == "OK 1\nfiat/1 30 fiat cars"
+    == "OK 1\ncoke/1 30 coke coke"
 }
 
 test "a report says what became of the spot, and may be repeated" {
@@ -415,4 +418,33 @@ test "rivals' breaks are 30 seconds apart, whether they're called for or moved" 
   expect desk.move_x("20:00:01") == "ERR overlap"
   expect desk.send("REPORT x f/1 0") == "OK missed"
   expect desk.send("MOVE y {on_monday(later)}") == fiat_list
+}
+
+test "a rival counts anywhere in a close break, which lasts until its last spot left the air" {
+  var desk = with_spots(["f ford cars", "c coke soda"])
+  expect desk.call_at("05T20:00", 3_600) == "f/1 c/1"
+  expect desk.send("QUEUE v fiat cars 30 1 2035-03-05 2035-03-05 00:00-24:00 0s") == "OK"
+  desk.now = new_york_time("05T20:00")
+  expect desk.send("REPORT 05t2000 f/1 10") == "OK clipped"
+  (coke_aired, clear_at) = each((none, "21:00:30"), (some(20), "20:01:20"), (some(0), "20:00:40"))
+  if coke_aired is some(seconds) {
+    expect desk.send("REPORT 05t2000 c/1 {seconds}").starts_with("OK")
+  }
+
+  for name in ["f", "c"] { expect desk.send("CANCEL {name}") == "OK" }
+  (early_by, list) = each((1us, "OK 0"), (0s, fiat_list))
+  expect desk.send("BREAK y {moment(on_monday(clear_at)) - early_by} 30") == list
+}
+
+test "a wholly missed rival doesn't count, though its break is close and it's been sent again" {
+  var desk = with_spots(["f ford cars", "c coke soda", "v fiat cars"])
+  expect desk.call_at("05T20:00", 60) == "f/1 c/1"
+  expect desk.send("REPORT 05t2000 f/1 0") == "OK missed"
+  expect desk.call_at("05T22:00") == "f/1"
+  expect desk.send("BREAK y {on_monday("20:01:01")} 30") == fiat_list
+}
+
+test "a list that has two rivals can move close to its own old time" {
+  var desk = with_rivals_around(["coke"])
+  expect desk.send("MOVE a 2027-03-01T12:02:01Z").starts_with("OK 3")
 }

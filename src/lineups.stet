@@ -56,6 +56,12 @@ pub fn has_rivals_side_by_side(entries: [Entry]) -> Bool {
   any i in 1..entries.size { compete(entries[i - 1], entries[i]) }
 }
 
+pub fn has_rival_of(entries: [Entry], entry: Entry) -> Bool {
+  claim result == any other in entries { is_rival(other, entry) }
+
+  entries.any(other => compete(other, entry))
+}
+
 pub spec fn Lineup.has_no_place_for(self, entry: Entry) -> Bool {
   @entries.size == max_entries
     or @entries.sum(each => each.length) + entry.length > @break_length

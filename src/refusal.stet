@@ -20,7 +20,7 @@ pub table Refusal | explanation: Str {
   ended           | "the campaign has ended"
   full            | "10000 campaigns are already running or to come"
   started         | "a break has to be called for before it starts"
-  overlap         | "the break would overlap or touch another"
+  overlap         | "the break would overlap or touch another, or move too close to a rival's"
   outside_terms   | "a spot's contract doesn't allow that time, so take the spots back instead"
   reported        | "the break has been reported on, so its list can't be played again"
   not_in_break    | "that spot wasn't sent to that break"

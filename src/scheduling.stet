@@ -12,6 +12,9 @@ const longest_break = Duration.from_seconds(names.max_length)
 // Lengths are in whole seconds, so breaks that seem any closer than this may really be touching.
 const least_gap = 1s
 
+// Breaks that are less than this far apart are close. To viewers, their spots are side by side.
+const rival_gap = 30s
+
 data Candidate { entry: Entry, urgency: Urgency }
 
 // The lowest goes first. A make-good doesn't push out a spot whose contract has less time left.
@@ -22,16 +25,18 @@ Urgency is Ordered
 pub fn plan(state: State, span: Span) -> Lineup {
   claim result.break_length == span.length
   claim honors_contracts(state, span, result.entries)
+  claim every entry in result.entries { not has_close_rival(state, span, entry, none) }
 
-  // No saved spot that may go is passed over while the list has a place for it.
+  // No other saved spot that may go is passed over while the list has a place for it.
   claim every owed: Entry {
-    if may_go(state, span, owed) {
+    if may_go(state, span, owed) and not has_close_rival(state, span, owed, none) {
       result.entries.any(it => takes_turn_of(state, it.spot, owed.spot))
         or result.has_no_place_for(owed)
     }
   }
 
-  lineups.fill(span.length, offers(state, span))
+  close = close_entries(state, span, none)
+  lineups.fill(span.length, offers(state, span).filter(it => not lineups.has_rival_of(close, it)))
 }
 
 // What each contract offers the break, with the most urgent first.
@@ -253,12 +258,66 @@ fn is_day_full(state: State, contract: Name, day: Day, limit: Int, moving: Name?
 pub fn runs_into_another_break(state: State, span: Span, moving: Name?) -> Bool {
   claim result == not stands_apart(state, span, moving)
 
-  first = span.start - least_gap - longest_break
-  last = span.end() + least_gap
-  lookups.breaks_starting(state, first, last).any(((name, other)) => {
+  not breaks_within(state, least_gap, span, moving).is_empty()
+}
+
+// Whether any spot in a saved list would have a rival in a close break, at a new time.
+pub fn moves_close_to_rival(state: State, name: Name, entries: [Entry], span: Span) -> Bool {
+  claim result == entries.any(entry => has_close_rival(state, span, entry, name))
+
+  close = close_entries(state, span, name)
+  entries.any(entry => lineups.has_rival_of(close, entry))
+}
+
+// What viewers may have seen, or may yet see, in the breaks that are close to the span.
+fn close_entries(state: State, span: Span, moving: Name?) -> List<Entry> {
+  claim every entry: Entry {
+    result.any(it => lineups.is_rival(it, entry)) == has_close_rival(state, span, entry, moving)
+  }
+
+  close = breaks_within(state, rival_gap, span, moving)
+  var entries = List<Entry>()
+  for done, (name, other) in close {
+    invariant every entry: Entry {
+      entries.has(entry) == any (earlier, sent) in close[..done] {
+        sent.lineup.entries.has(entry) and not was_missed(state, earlier, entry.spot)
+      }
+    }
+
+    entries.append(not_missed(state, name, other))
+  }
+
+  entries
+}
+
+fn not_missed(state: State, name: Name, sent: Break) -> List<Entry> {
+  claim every entry: Entry {
+    result.has(entry)
+      == (sent.lineup.entries.has(entry) and not was_missed(state, name, entry.spot))
+  }
+
+  sent.lineup.entries.filter(it => state.placement(name, it.spot).may_have_aired())
+}
+
+fn breaks_within(state: State, gap: Duration, span: Span, moving: Name?) -> List<(Name, Break)> {
+  claim every (name, other) in result {
+    name != moving and state.breaks.row(name) == other and comes_within(state, name, gap, span)
+  }
+
+  claim every name: Name {
+    if name != moving
+        and state.breaks.row(name) is some(other)
+        and comes_within(state, name, gap, span) {
+      result.has((name, other))
+    }
+  }
+
+  first = span.start - gap - longest_break
+  last = span.end() + gap
+  lookups.breaks_starting(state, first, last).filter(((name, other)) => {
     if name == moving { return false }
     end = on_air_until(state, name, other) else return false
-    span.start - end < least_gap and other.span.start - span.end() < least_gap
+    span.start - end < gap and other.span.start - span.end() < gap
   })
 }
 
