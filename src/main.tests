@@ -497,3 +497,26 @@ test "a spot that's been clipped three times stays owed over a restart, and isn'
     expect send("after", "UNPLACED") == "OK 1\na/1 ford 2035-03-09 4"
   })
 }
+
+test "a move that's sent again after a later one is refused, even after a restart" {
+  on_monday_morning(() => {
+    expect send("playback", "BREAK x {on_monday("20:00:00")} 30") == list_of("a/1")
+    for clock in ["20:10:00", "20:20:00"] {
+      expect send("playback", "MOVE x {on_monday(clock)}") == list_of("a/1")
+    }
+
+    restart()
+    for left in [on_monday("20:10:00"), "2035-03-06T01:10:00Z", on_monday("20:00:00")] {
+      expect send("after", "MOVE x {left}").starts_with("ERR superseded ")
+    }
+
+    expect send("after", "SPOT a/1") == "OK 1\nx 2035-03-05T20:20:00-05:00 sent"
+    for clock in ["20:20:00", "20:10:01"] {
+      expect send("after", "MOVE x {on_monday(clock)}") == list_of("a/1")
+    }
+
+    expect send("after", "BREAK y {on_monday("20:20:00")} 30") == list_of("a/2")
+    skip_to(on_monday("20:15:00"))
+    expect send("after", "MOVE x {on_monday("20:10:00")}").starts_with("ERR superseded ")
+  })
+}
