@@ -31,8 +31,8 @@ data Slot { name: Text, start: Int, end: Int }
 // `cue` is when the spot starts, if those before it air in full.
 data Play { order: Order, spot: Text, slot: Slot, cue: Int, aired: Int? = none }
 
-// A break that was accepted, and the reply that it got.
-data Call { slot: Slot, reply: Text }
+// A break that was accepted, the reply that it got, and where it has been moved from.
+data Call { slot: Slot, reply: Text, left: List<Slot> = [] }
 
 data Audit {
   desk: Desk,
@@ -41,6 +41,7 @@ data Audit {
   canceled: List<Text> = [],
   calls: List<Call> = [],
   plays: List<Play> = [],
+  confirmed: List<Text> = [],  // the commands that got an OK
 }
 
 test "random days of traffic keep every rule" (seed: u32) { run_days(seed, has_options: false) }
@@ -77,6 +78,7 @@ fn run_days(seed: u32, has_options: Bool) {
     }
 
     if rng.below(3) == 0 { audit.move(edit rng) }
+    audit.resend(edit rng)
     audit.check_held()
     if step % 8 == 0 { audit.check_behind() }
   }
@@ -108,6 +110,23 @@ fn Audit.wait(edit self, seconds: Int) {
   @desk.now = moment_at(@now)
 }
 
+fn Audit.command(edit self, line: Str) -> Text {
+  reply = @desk.send(line)
+  if reply.starts_with("OK") { @confirmed.push(line) }
+  reply
+}
+
+// However late a retry comes, and whatever it's told, it changes nothing.
+fn Audit.resend(edit self, edit rng: random.Rng) {
+  line = rng.choice(@confirmed.last_items(pick(edit rng, [4, @confirmed.size]))) else return
+  before = copy @desk.state
+  _ = @desk.send(line)
+  after = @desk.state
+  expect after.contracts.all_changes(before.contracts, (_, earlier, later) => earlier == later)
+  expect after.breaks.all_changes(before.breaks, (_, earlier, later) => earlier == later)
+  expect after.spots.all_changes(before.spots, (_, earlier, later) => earlier == later)
+}
+
 fn Audit.queue(edit self, edit rng: random.Rng, has_options: Bool) {
   first_day = pick(edit rng, [0, 0, 1])
   var order = Order {
@@ -128,7 +147,7 @@ fn Audit.queue(edit self, edit rng: random.Rng, has_options: Bool) {
   campaign = "2027-03-0{order.first_day + 1} 2027-03-0{order.last_day + 1}"
   closing_hour = (order.opening_hour + order.open_hours) % 24
   hours = "{order.opening_hour.zero_pad(2)}:00-{closing_hour.zero_pad(2)}:00"
-  reply = @desk.send("QUEUE {order.name} {product} {campaign} {hours} {order.spacing}s {options}")
+  reply = @command("QUEUE {order.name} {product} {campaign} {hours} {order.spacing}s {options}")
   days = order.permitted_days().size
   if days == 0 or (order.daily is some(limit) and order.count > limit * days) {
     expect reply == "ERR cannot_fit"
@@ -166,7 +185,7 @@ fn Order.add_options(edit self, edit rng: random.Rng) -> Text {
 fn Audit.cancel(edit self, edit rng: random.Rng) {
   order = @orders[rng.below(@orders.size)]
   is_too_late = @has_ended(order) and not @canceled.has(order.name)
-  expect @desk.send("CANCEL {order.name}") == if is_too_late { "ERR ended" } else { "OK" }
+  expect @command("CANCEL {order.name}") == if is_too_late { "ERR ended" } else { "OK" }
   if not is_too_late { @canceled.push(order.name) }
 }
 
@@ -201,7 +220,7 @@ fn Slot.later_by(self, seconds: Int) -> Slot {
 }
 
 fn Audit.ask_for(edit self, slot: Slot) -> Text {
-  @desk.send("BREAK {slot.name} {moment_at(slot.start)} {slot.end - slot.start}")
+  @command("BREAK {slot.name} {moment_at(slot.start)} {slot.end - slot.start}")
 }
 
 fn Audit.call(edit self, slot: Slot) {
@@ -246,13 +265,15 @@ fn Audit.move(edit self, edit rng: random.Rng) {
   to = match rng.below(6) {
     0 => from
     1 => from.later_by(pick(edit rng, [1, 60, hour, day]))
+    2 if not call.left.is_empty() => call.left[rng.below(call.left.size)]
     else => @pick_slot(edit rng, from.name, from.end - from.start)
   }
 
   refusal = @refusal_to_move(from, to)
-  expect @desk.send("MOVE {from.name} {moment_at(to.start)}") == (refusal else call.reply)
+  expect @command("MOVE {from.name} {moment_at(to.start)}") == (refusal else call.reply)
   if refusal is not none { return }
 
+  if to != from { @calls[index].left.push(from) }
   @calls[index].slot = to
   for edit play in @plays {
     if play.slot != from { continue }
@@ -271,7 +292,7 @@ fn Audit.settle_some(edit self, edit rng: random.Rng, is_mostly_short: Bool = fa
     var seconds = pick(edit rng, [0, play.order.length - 1, play.order.length])
     if is_mostly_short and seconds == play.order.length and rng.below(4) > 0 { seconds = 1 }
     verb = if rng.below(3) == 0 { "REVIEW" } else { "REPORT" }
-    reply = @desk.send("{verb} {play.slot.name} {play.spot} {seconds}")
+    reply = @command("{verb} {play.slot.name} {play.spot} {seconds}")
     if verb == "REVIEW" and not play.is_overdue(@now) {
       expect reply == "ERR not_held"
     } else if seconds > 0 and @now < play.slot.start {
@@ -354,6 +375,7 @@ fn Audit.is_reported(self, slot: Slot) -> Bool {
 fn Audit.refusal_to_move(self, from: Slot, to: Slot) -> Text? {
   if @is_reported(from) { return "ERR reported" }
   if to == from { return none }
+  if @calls.any(call => call.left.has(to)) { return "ERR superseded" }
   if min(from.start, to.start) < @now { return "ERR started" }
   if @plays.any(play => play.slot != from and play.comes_within(1, to)) { return "ERR overlap" }
   if @plays.any(it => it.slot == from and @has_close_rival(it.order, to)) { return "ERR overlap" }
