@@ -11,7 +11,7 @@
 5. A spot with no airing report is never replaced until someone has reviewed it, and one that aired in full is never sent again.
 6. A spot that all of its terms allow is never passed over while a list that's being made has a place for it, except by rules 2 and 9. So a missed or clipped spot goes into a later break if there's such a one.
 7. No spot is lost. One that its terms hold back is waiting until its campaign ends, and one that's still owed then is listed as unplaced. Whatever the server has confirmed survives a crash.
-8. A move never adds an attempt to a spot, or changes a list's spots or their order. Sending a confirmed move again changes nothing.
+8. A move never adds an attempt to a spot, or changes a list's spots or their order. Sending a confirmed move again changes nothing, even after later moves or a crash.
 9. A spot that's on record as clipped three times or more, by reports or reviews, is never sent again. It holds up no other spot, and it's waiting until its campaign ends, and then unplaced.
 
 ## Other rules
@@ -38,11 +38,11 @@
 - The server can't tell if a list is played at another time than its break's.
 
 ### Moves
-- A moved break keeps its list, even a spot whose contract has been canceled, and gains none that its new time would allow. Its old time is free, and isn't kept in any history.
-- A move is refused with `missing`, and then with `reported` if any spot has an outcome. Next, one to the start that the break already has gives the list, even after that time. Any other is refused with `started` if either start has passed, then with `overlap`, and last with `outside_terms`.
+- A moved break keeps its list, even a spot whose contract has been canceled, and gains none that its new time would allow. Its old time is free for other breaks, and isn't shown in any history.
+- A move is refused with `missing`, and then with `reported` if any spot has an outcome. Next, one to the start that the break already has gives the list, even after that time. Any other is refused with `superseded` if the break has left that start, then with `started` if either start has passed, then with `overlap`, and last with `outside_terms`.
 - A start hasn't passed at that very instant, as for BREAK.
 - A break's own old time doesn't count toward an overlap, a spacing or a daily limit.
-- The last move to arrive wins. So an earlier MOVE that's sent again after a later one is a new move, back to its time.
+- A move that was refused or never saved leaves no record. So if it's sent again after a later one, it's a new move. So is one to a start that the break left under a build that didn't record them.
 
 ### Reports
 - Before a break starts, playback can only report 0 seconds, which takes the spot back. It can then go in any break that hasn't started, even one before the break that it was taken from. A whole list can always be taken back in playing order.

@@ -6,7 +6,7 @@ A TCP server for one channel's traffic department. Staff queue contracts for com
     export STAFF_TOKENS=ann:change-this-staff-token PLAYBACK_TOKENS=deck:change-this-playback-token
     tmp/main --listen 127.0.0.1:7400 --zone America/New_York --data data
 
-Each variable holds `name:token` pairs, separated by commas. Use a private network, since nothing is encrypted, and random tokens, since guesses from there aren't slowed down. Contracts' dates and hours are in the `--zone`, which can't change once there's a contract. All history is kept, in memory as well as in the data folder. Data from before `QUEUE` had options opens as it is, but back it up first if you may return to such a build, which refuses contracts that this one has saved.
+Each variable holds `name:token` pairs, separated by commas. Use a private network, since nothing is encrypted, and random tokens, since guesses from there aren't slowed down. Contracts' dates and hours are in the `--zone`, which can't change once there's a contract. All history is kept, in memory as well as in the data folder. An earlier build's data opens as it is, but back it up first if you may return to that build. One from before `ERR superseded` refuses the data once a break has been moved, and one from before `QUEUE` had options also refuses it once a contract has any.
 
 Staff queue three contracts:
 
@@ -71,7 +71,9 @@ A spot that's been clipped three times, by reports or reviews, is never sent aga
 
 Any two breaks with spots are at least a second apart, and they're *close* if they're less than 30 seconds apart. A new list leaves out each spot that has a rival anywhere in a close break, earlier or later, unless that rival is on record as wholly missed there. The spot stays waiting.
 
-After a `MOVE`, reports, `HELD`, `SPOT` and a repeated `BREAK` all go by the new start. A move gets `ERR reported` once any spot in the list has an outcome, `ERR started` if the old or the new start has passed, and `ERR overlap` if it's less than a second from another break, or one of its spots would have a rival in a close one. It gets `ERR outside_terms` if a spot would break its contract's dates, hours, spacing or options. A refused move changes nothing, and playback can still take the spots back and call for a new break.
+After a `MOVE`, reports, `HELD`, `SPOT` and a repeated `BREAK` all go by the new start. A move gets `ERR reported` once any spot in the list has an outcome, `ERR superseded` if the break has left that start, `ERR started` if the old or the new start has passed, and `ERR overlap` if it's less than a second from another break, or one of its spots would have a rival in a close one. It gets `ERR outside_terms` if a spot would break its contract's dates, hours, spacing or options. A refused move changes nothing, and playback can still take the spots back and call for a new break.
+
+A break can't go back to any start that it has left, its first included, since the server can't tell that from a late retry. Playback can name a second later instead. Other breaks can still use that time.
 
 In `BEHIND`, `make-goods` counts the missed or clipped spots that are waiting, even those that have been clipped three times. `overdue` counts the never-sent spots whose due day is before today, even without `pace=even`. A contract is listed if either is above 0.
 
@@ -97,6 +99,7 @@ These hold for today's commands, and for any that's added later:
 - No spot in a new or moved list has a rival in a break that's less than 30 seconds away, measured in that way, unless that rival was wholly missed there.
 - A list is only made before its break starts, so a make-good never goes into a break that's under way or over.
 - A break only moves before it starts, to a time that hasn't passed, and while none of its spots has an outcome. It keeps its length, and its attempts move with it. A move adds no attempt, and nothing else changes an attempt's time.
+- A break never goes back to a start that it has left, so a resent move can't undo a later one. Starts that it left under an earlier build aren't known.
 - A spot is only sent if it's new, or already on record as missed or clipped. So one that's unreported, or aired in full, never goes to another break. Nor does one that's been clipped three times.
 - Each spot in a new list is recorded as sent to that break, and no spot is recorded as sent in any other way.
 - A new contract has all of its spots, and no spot is added in any other way. No spot or attempt is ever removed. A recorded outcome, a contract's terms and its time zone never change.
@@ -107,7 +110,7 @@ These hold for today's commands:
 - A contract's unsent spot never goes instead of one of its make-goods that's allowed too.
 - Pacing holds back none of a contract's spots on its last permitted day.
 - Unless saving fails, a valid call for a new break is refused only if the break has started or is less than a second from another.
-- Unless saving fails, a valid move of a break with no outcomes is refused only if either start has passed, it's less than a second from another break, a spot would have a rival in a close break, or a spot's terms don't allow it. A move to the start that it already has is accepted at any time, and changes nothing.
+- Unless saving fails, a valid move of a break with no outcomes is refused only if the break has left the new start, either start has passed, it's less than a second from another break, a spot would have a rival in a close break, or a spot's terms don't allow it. A move to the start that it already has is accepted at any time, and changes nothing.
 - A confirmed move is saved with its new start, and changes no spot outside its list. A refused move changes nothing, though one that gets `ERR unconfirmed` may have been saved.
 - Playback's reply is made from the saved list, and a list is only given again while none of its spots has an outcome.
 - A confirmed report or review has its seconds on record, and changes no other spot. That a valid one is accepted, and whose name is recorded with it, are only tested.
@@ -118,7 +121,7 @@ These hold for today's commands:
 ## What's checked as it runs
 Before a break starts, no spot can be taken back if that would leave rivals side by side. That's checked at each save, and the check itself is only tested. Once the break has started, nothing checks it.
 
-Each save also checks some of the proved rules again (`State.rules`): that lists, terms and histories are kept, that only owed spots are sent, and none that's been clipped three times, and that lists are made and moved in time. A change that breaks one saves nothing. Days, hours, spacing, daily limits, pace, the gap between breaks and rivals in close breaks aren't checked again.
+Each save also checks some of the proved rules again (`State.rules`): that lists, terms and histories are kept, that only owed spots are sent, and none that's been clipped three times, that lists are made and moved in time, and that no break goes back to a start. A change that breaks one saves nothing. Days, hours, spacing, daily limits, pace, the gap between breaks and rivals in close breaks aren't checked again.
 
 The proofs assume a few facts, which are checked where they're used. For example, each spot in a saved list has an attempt in that break, and aired for no more than its length.
 

@@ -269,6 +269,7 @@ fn move_break(edit state: State, name: Name, start: Moment, now: Moment) -> Line
     succeeds
       == (start == was.span.start
         or (min(start, was.span.start) >= now
+          and not (old state).left_starts.has((name, start))
           and scheduling.stands_apart(old state, span, name)
           and not was.lineup.entries.any(
             it => scheduling.has_close_rival(old state, span, it, name)
@@ -281,6 +282,7 @@ fn move_break(edit state: State, name: Name, start: Moment, now: Moment) -> Line
   sent = state.breaks.get(name) else fail Refusal.missing
   if has_outcomes(state, name, sent.lineup) { fail Refusal.reported }
   if start == sent.span.start { return sent.lineup }
+  if state.left_starts.has((name, start)) { fail Refusal.superseded }
   if sent.span.start < now or start < now { fail Refusal.started }
 
   span = Span { ..sent.span, start }
@@ -295,6 +297,7 @@ fn move_break(edit state: State, name: Name, start: Moment, now: Moment) -> Line
 
   move_spots(edit state.spots, sent.lineup.entries, span, now)
   state.breaks.put(name, Break { span, lineup: sent.lineup })
+  state.left_starts.put((name, sent.span.start), ())
   sent.lineup
 }
 

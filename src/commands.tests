@@ -371,6 +371,20 @@ test "a move needs a known break, and a start that hasn't passed" {
   expect desk.send("MOVE z {on_monday(each("20:10:00", "08:59:00"))}") == "ERR missing"
 }
 
+test "a break is only kept from the very starts that it has left, and another can move to them" {
+  var desk = with_break_x()
+  expect desk.send("BREAK y {on_monday("21:00:00")} 60") == "OK 1\na/2 30 ford cars"
+  expect desk.move_x("21:00:00") == "ERR overlap"
+  for clock in ["20:10:00", "20:00:00.000001", "20:20:00"] { expect desk.move_x(clock) == list_x }
+  expect desk.move_x("20:00:00.000001") == "ERR superseded"
+
+  expect desk.send("MOVE y {on_monday("20:00:00")}") == "OK 1\na/2 30 ford cars"
+  expect desk.move_x("20:00:00") == "ERR superseded"
+  expect desk.move_x("21:00:00") == list_x
+  expect desk.send("REPORT x b/1 0") == "OK missed"
+  expect desk.move_x("20:10:00") == "ERR reported"
+}
+
 test "a break with no spots can be moved" {
   var desk = in_new_york()
   expect desk.send("BREAK x {on_monday("20:00:00")} 60") == "OK 0"

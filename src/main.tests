@@ -412,6 +412,24 @@ test "whatever fails, a break and its spot move together, and a confirmed move s
   })
 }
 
+const later_move_a = "MOVE a 2900-01-01T12:20:00+01:00"
+
+test "whatever fails, a resent move doesn't undo a later one" {
+  with_server(() => {
+    call_noon_break()
+    expect send("playback", move_a) == list_with_trucks
+    reply = simulate(() => send("playback", later_move_a))
+
+    sign_in("again", :playback)
+    history = send("again", "SPOT trucks/1")
+    has_moved = history.contains("T12:20:00")
+    if reply == list_with_trucks { expect has_moved }
+    expect send("again", move_a)
+      == if has_moved { Refusal.superseded.reply() } else { list_with_trucks }
+    expect send("again", "SPOT trucks/1") == history
+  })
+}
+
 // Sends the lines at the same time, from two playback systems.
 fn race(first: Str, second: Str) -> (Text, Text) {
   sign_in("backup", :playback)
@@ -427,6 +445,17 @@ test "when a break moves to a time as another is called for there, only one gets
     } else {
       expect moved == Refusal.overlap.reply() and called == "OK 1\ntrucks/2 30 ford cars"
     }
+  })
+}
+
+test "when a resent move crosses a later one, the later one stands" {
+  with_server(() => {
+    call_noon_break()
+    expect send("playback", move_a) == list_with_trucks
+    (retry, later) = race(move_a, later_move_a)
+    expect retry == list_with_trucks or retry == Refusal.superseded.reply()
+    expect later == list_with_trucks
+    expect send("staff", "SPOT trucks/1") == "OK 1\na 2900-01-01T12:20:00+01:00 sent"
   })
 }
 

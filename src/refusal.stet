@@ -19,6 +19,7 @@ pub table Refusal | explanation: Str {
   exists          | "that name has been used already"
   ended           | "the campaign has ended"
   full            | "10000 campaigns are already running or to come"
+  superseded      | "the break has left that start and can't go back to it"
   started         | "a break has to be called for before it starts"
   overlap         | "the break would overlap or touch another, or move too close to a rival's"
   outside_terms   | "a spot's contract doesn't allow that time, so take the spots back instead"

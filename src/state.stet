@@ -77,6 +77,9 @@ pub data State {
   contracts: store.Table<Name, Contract, store.InMemory, ContractIndexes> = store.Table(),
   spots: SpotTable = store.Table(),
   breaks: store.Table<Name, Break, store.InMemory, BreakIndexes> = store.Table(),
+
+  // Each start that a break has moved from. They're not in its row, since there may be any number.
+  left_starts: store.Table<(Name, Moment), ()> = store.Table(),
 }
 
 pub State is store.Tables
@@ -133,6 +136,29 @@ pub State is saved_state.Stored {
     moves_are_in_time = after.breaks.all_old_rows(before.breaks, was => was.span.start >= tx.now)
     kept_in_time = tx.keeps_rule("a break only moves before it starts", moves_are_in_time)
     proved require kept_in_time
+
+    // So a move that's sent again can't undo a later one.
+    moves_never_return = after.breaks.all_changes(before.breaks, (name, earlier, later) => {
+      was = earlier else return true
+      moved = later else return false
+      after.left_starts.has((name, was.span.start))
+        and not before.left_starts.has((name, moved.span.start))
+    })
+
+    kept_away = tx.keeps_rule("a break leaves a start for good", moves_never_return)
+    proved require kept_away
+
+    starts_are_left = after.left_starts.all_changes(
+      before.left_starts,
+      ((name, start), earlier, _) => {
+        earlier is none
+          and before.breaks.get(name)?.span.start == start
+          and after.breaks.get(name)?.span.start != start
+      },
+    )
+
+    kept_left = tx.keeps_rule("only a move changes the starts that are left", starts_are_left)
+    proved require kept_left
 
     // The rules on a new list, from here on, bind one at a new time too.
 

@@ -220,7 +220,9 @@ fn desk_before_break() -> Desk {
 }
 
 fn move_list(edit state: State, name: Name, span: Span = moved_span) {
-  _ = state.breaks.update(name, it => { it = Break { span, lineup: it.lineup } })
+  sent = state.breaks.get(name) else panic("it has been called for")
+  state.breaks.put(name, Break { span, lineup: sent.lineup })
+  state.left_starts.put((name, sent.span.start), ())
 }
 
 fn move_ford(edit state: State, span: Span = moved_span) {
@@ -262,6 +264,22 @@ test "a break can't be moved from the past, or into it" {
   past = Span { ..moved_span, start: desk.now - 1s }
   expect desk.broken_rule(state => move_list(edit state, "empty", past))
     == "a list is only made before its break starts"
+}
+
+test "a break can't go back to a start, and the record of those that it has left is exact" {
+  var desk = desk_before_break()
+  expect desk.send("MOVE empty 2027-03-01T13:30:00Z") == "OK 0"
+  first = Span { ..moved_span, start: moment("2027-03-01T13:00:00Z") }
+  leave_rule = "a break leaves a start for good"
+  expect desk.broken_rule(state => move_list(edit state, "empty", first)) == leave_rule
+  expect desk.broken_rule(state => {
+    move_list(edit state, "empty")
+    state.left_starts.remove(("empty", first.start + 30m))
+  }) == leave_rule
+
+  record_rule = "only a move changes the starts that are left"
+  expect desk.broken_rule(state => state.left_starts.remove(("empty", first.start))) == record_rule
+  expect desk.broken_rule(state => state.left_starts.put(("a", first.start), ())) == record_rule
 }
 
 test "a break can't be moved once a spot has been taken back" {
