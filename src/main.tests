@@ -549,3 +549,11 @@ test "a move that's sent again after a later one is refused, even after a restar
     expect send("after", "MOVE x {on_monday("20:10:00")}").starts_with("ERR superseded ")
   })
 }
+
+test "a move that's outside a contract's terms is told which, and isn't told to take spots back" {
+  on_monday_morning(() => {
+    expect send("playback", "BREAK x {on_monday("20:00:00")} 30") == list_of("a/1")
+    expect send("playback", "MOVE x 2035-03-10T12:00:00-05:00")
+      == "ERR outside_terms a/1 days that spot's contract doesn't allow the new time"
+  })
+}

@@ -396,3 +396,28 @@ test "a contract's terms are checked last, and a list that can't move can be tak
   for spot in ["ford/1", "coke/1"] { expect desk.send("REPORT 07t1200 {spot} 0") == "OK missed" }
   expect desk.call_at("07T13:05", 60) == "coke/1"
 }
+
+test "a refused move names the term that's in the way, and the later break can move first" {
+  var desk = in_new_york()
+  expect desk.send("QUEUE a ford cars 30 2 2035-03-05 2035-03-09 18:00-23:00 15m") == "OK"
+  expect desk.call_at("05T20:00") == "a/1"
+  expect desk.call_at("05T20:20") == "a/2"
+  for (start, term) in [("05T20:10", "spacing"), ("05T23:05", "hours"), ("10T12:00", "days")] {
+    expect desk.move("05t2000", start) == "ERR outside_terms a/1 {term}"
+  }
+
+  expect desk.move("05t2020", "05T20:30") == "OK"
+  expect desk.move("05t2000", "05T20:10") == "OK"
+}
+
+test "a refused move names the first spot that's outside its terms, even if it's canceled" {
+  var desk = in_new_york()
+  expect desk.send("QUEUE a ford cars 30 5 2035-03-05 2035-03-09 00:00-24:00 0s pace=even") == "OK"
+  expect desk.send("QUEUE b coke soda 30 5 2035-03-05 2035-03-09 00:00-24:00 0s daily=1") == "OK"
+  expect desk.call_at("05T20:00", 60) == "a/1 b/1"
+  expect desk.call_at("06T20:00", 60) == "a/2 b/2"
+  expect desk.move("06t2000", "05T21:00") == "ERR outside_terms a/2 pace"
+  expect desk.move("05t2000", "06T21:00") == "ERR outside_terms b/1 daily"
+  expect desk.send("CANCEL b") == "OK"
+  expect desk.move("05t2000", "06T21:00") == "ERR outside_terms b/1 daily"
+}
