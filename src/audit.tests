@@ -325,9 +325,8 @@ fn Order.due_day(self, spot: Str) -> Int {
   days[(number - 1) * days.size / @count]
 }
 
-fn Order.permits(self, second: Int) -> Bool {
-  @permitted_days().has(second / day)
-    and (second / hour - @opening_hour).floor_mod(24) < @open_hours
+fn Order.is_in_hours(self, second: Int) -> Bool {
+  (second / hour - @opening_hour).floor_mod(24) < @open_hours
 }
 
 fn Play.is_clipped(self) -> Bool { @aired is some(seconds) and 0 < seconds < @order.length }
@@ -379,34 +378,39 @@ fn Audit.refusal_to_move(self, from: Slot, to: Slot) -> Text? {
   if min(from.start, to.start) < @now { return "ERR started" }
   if @plays.any(play => play.slot != from and play.comes_within(1, to)) { return "ERR overlap" }
   if @plays.any(it => it.slot == from and @has_close_rival(it.order, to)) { return "ERR overlap" }
-  if @plays.any(play => play.slot == from and not @keeps_terms(play.order, play.spot, to)) {
-    return "ERR outside_terms"
+  for play in @plays {
+    if play.slot == from and @broken_term(play.order, play.spot, to) is some(term) {
+      return "ERR outside_terms {play.spot} {term}"
+    }
   }
 
   none
 }
 
 fn Audit.may_send(self, order: Order, spot: Str, slot: Slot) -> Bool {
-  @keeps_terms(order, spot, slot)
+  @broken_term(order, spot, slot) is none
     and not @canceled.has(order.name)
     and @is_owed(spot)
     and @plays.count(play => play.spot == spot and play.is_clipped()) < 3
 }
 
 // A break here is no longer than any gap in the hours, so it's enough to test its ends.
-fn Audit.keeps_terms(self, order: Order, spot: Str, slot: Slot) -> Bool {
+fn Audit.broken_term(self, order: Order, spot: Str, slot: Slot) -> Text? {
+  ends = [slot.start, slot.end - 1]
+  if not ends.all(second => order.permitted_days().has(second / day)) { return "days" }
+  if not ends.all(second => order.is_in_hours(second)) { return "hours" }
+
   var that_day = 0
   for play in @plays {
     if play.order.name != order.name or play.slot.name == slot.name { continue }
     if play.aired != 0 and play.slot.start / day == slot.start / day { that_day += 1 }
     gap = max(slot.start - play.slot.end, play.slot.start - slot.end)
-    if play.aired != 0 and gap < order.spacing { return false }
+    if play.aired != 0 and gap < order.spacing { return "spacing" }
   }
 
-  order.permits(slot.start)
-    and order.permits(slot.end - 1)
-    and (order.daily is not some(limit) or that_day < limit)
-    and (not order.is_paced or order.due_day(spot) <= slot.start / day)
+  if order.daily is some(limit) and that_day >= limit { return "daily" }
+  if order.is_paced and order.due_day(spot) > slot.start / day { return "pace" }
+  none
 }
 
 fn Audit.last_play(self, spot: Str) -> read Play? { @plays.last_where(play => play.spot == spot) }
