@@ -1,7 +1,7 @@
 # Notes
 
 ## Open questions
-- **May a move take a spot outside its contract's terms?** The ticket's five checks would let it, but rules 3 and 4 don't. So a move that passes all five gets `ERR outside_terms` if any spot in the list would break its dates, weekdays, hours, spacing, daily limit or pace, even if its contract is canceled. Playback then has to take the spots back and call for a new break, as when a game pushes a break past the end of a contract's hours.
+None.
 
 ## Rules that must always hold
 1. A break never runs over its length.

@@ -71,7 +71,9 @@ A spot that's been clipped three times, by reports or reviews, is never sent aga
 
 Any two breaks with spots are at least a second apart, and they're *close* if they're less than 30 seconds apart. A new list leaves out each spot that has a rival anywhere in a close break, earlier or later, unless that rival is on record as wholly missed there. The spot stays waiting.
 
-After a `MOVE`, reports, `HELD`, `SPOT` and a repeated `BREAK` all go by the new start. A move gets `ERR reported` once any spot in the list has an outcome, `ERR superseded` if the break has left that start, `ERR started` if the old or the new start has passed, and `ERR overlap` if it's less than a second from another break, or one of its spots would have a rival in a close one. It gets `ERR outside_terms` if a spot would break its contract's dates, hours, spacing or options. A refused move changes nothing, and playback can still take the spots back and call for a new break.
+After a `MOVE`, reports, `HELD`, `SPOT` and a repeated `BREAK` all go by the new start. A move gets `ERR reported` once any spot in the list has an outcome, `ERR superseded` if the break has left that start, `ERR started` if the old or the new start has passed, and `ERR overlap` if it's less than a second from another break, or one of its spots would have a rival in a close one. A refused move changes nothing.
+
+A move can't take a spot outside its terms, even if its contract is canceled. The reply begins `ERR outside_terms spot term`, with the first such spot in playing order, and the first that it breaks of `days` (dates or weekdays), `hours`, `spacing`, `daily` and `pace`. When several breaks are delayed, move the last one first, so that each has room to follow.
 
 A break can't go back to any start that it has left, its first included, since the server can't tell that from a late retry. Playback can name a second later instead. Other breaks can still use that time.
 

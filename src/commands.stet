@@ -291,8 +291,8 @@ fn move_break(edit state: State, name: Name, start: Moment, now: Moment) -> Line
     fail Refusal.overlap
   }
 
-  if not scheduling.terms_allow_move(state, name, sent.lineup.entries, span) {
-    fail Refusal.outside_terms
+  if scheduling.first_breach(state, name, sent.lineup.entries, span) is some(breach) {
+    fail Refusal.outside_terms(breach)
   }
 
   move_spots(edit state.spots, sent.lineup.entries, span, now)

@@ -100,9 +100,20 @@ pub fn Terms.permit(self, minutes: [LocalMinute]) -> Bool {
       and @hours.include(at.minute)
   }
 
-  minutes.all(at => {
-    @campaign.includes(at.day) and @weekdays.include(at.day) and @hours.include(at.minute)
-  })
+  minutes.all(at => @permit_day(at.day) and @hours.include(at.minute))
+}
+
+// Whether these minutes are all on permitted days, whatever the hours.
+pub fn Terms.permit_days(self, minutes: [LocalMinute]) -> Bool {
+  claim result == every at in minutes {
+    @campaign.first_day <= at.day <= @campaign.last_day and @weekdays.include(at.day)
+  }
+
+  minutes.all(at => @permit_day(at.day))
+}
+
+fn Terms.permit_day(self, day: time.Date) -> Bool {
+  @campaign.includes(day) and @weekdays.include(day)
 }
 
 // Whether a break is far enough from the others that carry this contract's spots.

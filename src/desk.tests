@@ -12,7 +12,10 @@ pub fn moment(text: Str) -> Moment { time.parse(text) else panic("a test has a b
 // Returns the reply, without a refusal's explanation.
 pub fn Desk.send(edit self, line: Str) -> Text {
   var draft = copy @state
-  reply = respond(edit draft, line, @now) catch e { return "ERR {e.name}" }
+  reply = respond(edit draft, line, @now) catch e {
+    return e.reply().trim_suffix(" {e.explanation}")
+  }
+
   @state = draft
   reply
 }

@@ -5,7 +5,8 @@ import server/scenarios {
   wait, write_bytes,
 }
 import ./desk { moment, on_monday }
-import ./refusal { Refusal }
+import ./names { SpotId }
+import ./refusal { Breach, Refusal }
 
 with scenarios
 
@@ -464,8 +465,15 @@ test "when two breaks move to one day at once, only one gets its last attempt" {
     call_noon_break(count: 2, options: "daily=1")
     expect send("playback", "BREAK b 2900-01-02T12:00:00Z 60") == "OK 1\ntrucks/2 30 ford cars"
     (first, second) = race("MOVE a 2900-01-03T10:00:00Z", "MOVE b 2900-01-03T11:00:00Z")
-    replies = [first, second].sorted()
-    expect replies[0] == Refusal.outside_terms.reply() and replies[1].starts_with("OK 1")
+    (moved, refused, number) = if first.starts_with("OK") {
+      (first, second, 2)
+    } else {
+      (second, first, 1)
+    }
+
+    spot = SpotId { contract: "trucks", number }
+    expect refused == Refusal.outside_terms(Breach { spot, term: :daily }).reply()
+      and moved.starts_with("OK 1")
   })
 }
 

@@ -5,6 +5,7 @@ import ./contracts { Terms }
 import ./lineups { Entry, Lineup }
 import ./lookups { Attempt, counts_on, awaits_make_good, is_open, is_unsent }
 import ./names { Name, SpotId, SpotNumber }
+import ./refusal { Breach, Term }
 import ./state { Break, State }
 
 const longest_break = Duration.from_seconds(names.max_length)
@@ -165,7 +166,8 @@ fn candidate(state: State, name: Name, span: Span, minutes: [LocalMinute], day: 
 
   number = try next_spot(state, name, last)
   spot = SpotId { contract: name, number }
-  if not has_room(state, name, terms, span, day, none) { return none }
+  if not keeps_spacing(state, name, terms, span, none) { return none }
+  if terms.daily_limit is some(limit) and is_day_full(state, name, day, limit, none) { return none }
 
   Candidate {
     entry: Entry {
@@ -198,32 +200,37 @@ fn next_spot(state: State, contract: Name, last: Int) -> SpotNumber? {
   (missed else lookups.first_unsent(state, contract, last))?.number
 }
 
-// Whether the contract of each spot in a saved list allows it at a new time.
-pub fn terms_allow_move(state: State, name: Name, entries: [Entry], span: Span) -> Bool {
-  claim result == entries.all(entry => is_within_terms(state, span, entry.spot, name))
+// The first spot in a saved list whose contract doesn't allow it at a new time.
+pub fn first_breach(state: State, name: Name, entries: [Entry], span: Span) -> Breach? {
+  claim (result is none) == entries.all(entry => is_within_terms(state, span, entry.spot, name))
 
   minutes = span.local_minutes(state.zone())
   day = span.day(state.zone())
-  entries.all(entry => {
-    terms = state.contract(entry.spot.contract).terms
-    terms.permit(minutes)
-      and entry.spot.number <= terms.last_released(day.date)
-      and has_room(state, entry.spot.contract, terms, span, day, name)
+  breaches = entries.filter_map(entry => {
+    Breach { spot: entry.spot, term: try broken_term(state, name, entry.spot, span, minutes, day) }
   })
+
+  breaches.first()
 }
 
-// Whether the contract's other attempts leave room for this one, by its spacing and daily limit.
-fn has_room(
+// The first term that a spot would break, if its break moved to this time.
+fn broken_term(
   state: State,
-  contract: Name,
-  terms: Terms,
+  moving: Name,
+  id: SpotId,
   span: Span,
+  minutes: [LocalMinute],
   day: Day,
-  moving: Name?,
-) -> Bool {
-  keeps_spacing(state, contract, terms, span, moving)
-    and (terms.daily_limit is not some(limit)
-      or not is_day_full(state, contract, day, limit, moving))
+) -> Term? {
+  terms = state.contract(id.contract).terms
+  if not terms.permit_days(minutes) { return :days }
+  if not terms.permit(minutes) { return :hours }
+  if not keeps_spacing(state, id.contract, terms, span, moving) { return :spacing }
+  if terms.daily_limit is some(limit) and is_day_full(state, id.contract, day, limit, moving) {
+    return :daily
+  }
+
+  if id.number > terms.last_released(day.date) { :pace } else { none }
 }
 
 fn keeps_spacing(state: State, contract: Name, terms: Terms, span: Span, moving: Name?) -> Bool {

@@ -336,17 +336,17 @@ fn Desk.move(edit self, name: Str, start: Str, delay: Duration = 0s) -> Text {
 }
 
 test "a move keeps the whole break within each contract's dates, weekdays and hours" {
-  (terms, edge, step) = each(
-    ("00:00-24:00 0s", "07T00:00", -1s),
-    ("00:00-24:00 0s", "09T23:59", 1s),
-    ("00:00-24:00 0s days=wed,fri", "07T23:59", 1s),
-    ("00:00-24:00 0s days=wed,fri", "09T00:00", -1s),
-    ("09:00-13:00 0s", "07T09:00", -1s),
-    ("09:00-13:00 0s", "07T12:59", 1s),
+  (terms, edge, step, term) = each(
+    ("00:00-24:00 0s", "07T00:00", -1s, "days"),
+    ("00:00-24:00 0s", "09T23:59", 1s, "days"),
+    ("00:00-24:00 0s days=wed,fri", "07T23:59", 1s, "days"),
+    ("00:00-24:00 0s days=wed,fri", "09T00:00", -1s, "days"),
+    ("09:00-13:00 0s", "07T09:00", -1s, "hours"),
+    ("09:00-13:00 0s", "07T12:59", 1s, "hours"),
   )
   var desk = with_ford_on_wednesday(terms)
   if each(false, true) { expect desk.send("CANCEL ford") == "OK" }
-  expect desk.move("07t1200", edge, step) == "ERR outside_terms"
+  expect desk.move("07t1200", edge, step) == "ERR outside_terms ford/1 {term}"
   expect desk.move("07t1200", edge) == "OK"
 }
 
@@ -354,14 +354,14 @@ test "a move keeps a contract's spacing from its other attempts, and not from it
   var desk = with_ford_on_wednesday("00:00-24:00 1h")
   expect desk.call_at("07T14:00", 60) == "ford/2"
   (edge, step) = each(("07T12:59", 1s), ("07T15:01", -1s))
-  expect desk.move("07t1200", edge, step) == "ERR outside_terms"
+  expect desk.move("07t1200", edge, step) == "ERR outside_terms ford/1 spacing"
   expect desk.move("07t1200", edge) == "OK"
 }
 
 test "a make-good can't move too close to its clipped attempt, but can to a missed one" {
   var desk = with_ford_on_wednesday("00:00-24:00 1h")
   desk.now = new_york_time("07T12:01")
-  (seconds, reply) = each((10, "ERR outside_terms"), (0, "OK"))
+  (seconds, reply) = each((10, "ERR outside_terms ford/1 spacing"), (0, "OK"))
   expect desk.send("REPORT 07t1200 ford/1 {seconds}").starts_with("OK")
   expect desk.call_at("07T14:00") == "ford/1"
   expect desk.move("07t1400", "07T12:30") == reply
@@ -373,14 +373,14 @@ test "a break can move within a full day, but not into one, and its attempt coun
   expect desk.move("07t1200", "08T12:00") == "OK"
   expect desk.call_at("08T15:00") == ""
   expect desk.call_at("07T15:00") == "ford/2"
-  expect desk.move("07t1200", "07T23:59", 59s) == "ERR outside_terms"
+  expect desk.move("07t1200", "07T23:59", 59s) == "ERR outside_terms ford/1 daily"
   expect desk.move("07t1200", "08T00:00") == "OK"
 }
 
 test "a paced spot can't move to before its due day" {
   var desk = with_ford_on_wednesday("00:00-24:00 0s pace=even")
   expect desk.call_at("08T12:00") == "ford/2"
-  expect desk.move("08t1200", "08T00:00", -1s) == "ERR outside_terms"
+  expect desk.move("08t1200", "08T00:00", -1s) == "ERR outside_terms ford/2 pace"
   expect desk.move("08t1200", "08T00:00") == "OK"
 }
 
@@ -391,7 +391,7 @@ test "a contract's terms are checked last, and a list that can't move can be tak
   expect desk.call_at("07T14:00") == "visa/1"
   expect desk.move("07t1200", "07T08:00") == "ERR started"
   expect desk.move("07t1200", "07T14:00") == "ERR overlap"
-  expect desk.move("07t1200", "07T13:05") == "ERR outside_terms"
+  expect desk.move("07t1200", "07T13:05") == "ERR outside_terms ford/1 hours"
 
   for spot in ["ford/1", "coke/1"] { expect desk.send("REPORT 07t1200 {spot} 0") == "OK missed" }
   expect desk.call_at("07T13:05", 60) == "coke/1"
@@ -420,4 +420,16 @@ test "a refused move names the first spot that's outside its terms, even if it's
   expect desk.move("05t2000", "06T21:00") == "ERR outside_terms b/1 daily"
   expect desk.send("CANCEL b") == "OK"
   expect desk.move("05t2000", "06T21:00") == "ERR outside_terms b/1 daily"
+}
+
+test "of several terms that a spot would break, the first is named" {
+  var desk = with_ford_on_wednesday("09:00-12:30 1h daily=1 pace=even")
+  expect desk.call_at("08T12:00") == "ford/2"
+  (start, term) = each(
+    ("06T12:45", "days"),
+    ("07T12:45", "hours"),
+    ("07T12:15", "spacing"),
+    ("07T10:00", "daily"),
+  )
+  expect desk.move("08t1200", start) == "ERR outside_terms ford/2 {term}"
 }
