@@ -565,3 +565,17 @@ test "a move that's outside a contract's terms is told which, and isn't told to 
       == "ERR outside_terms a/1 days that spot's contract doesn't allow the new time"
   })
 }
+
+test "a start is shown with its fraction of a second, even after a move and a restart" {
+  on_monday_morning(() => {
+    expect send("playback", "BREAK x {on_monday("20:00:00.040")} 30") == list_of("a/1")
+    expect send("playback", "SPOT a/1") == "OK 1\nx 2035-03-05T20:00:00.04-05:00 sent"
+    expect send("playback", "MOVE x {on_monday("20:10:00.5")}") == list_of("a/1")
+
+    restart()
+    expect send("after", "SPOT a/1") == "OK 1\nx 2035-03-05T20:10:00.5-05:00 sent"
+    expect send("after", "BREAK x 2035-03-05T20:10:00.5-05:00 30") == list_of("a/1")
+    skip_to(on_monday("20:30:00"))
+    expect send("after", "HELD") == "OK 1\na/1 x 2035-03-05T20:10:00.5-05:00"
+  })
+}
