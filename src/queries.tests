@@ -148,3 +148,20 @@ test "a spot's history has each attempt, and who vouched for its outcome" {
     """
   expect desk.send("SPOT ford/2") == "ERR missing"
 }
+
+test "the start that's shown is the one that's kept, with no trailing zeros" (micros: u32) {
+  zone_name = each("America/New_York", "Asia/Kolkata", "UTC")
+  start = (new_york_time("11T01:30") + 1us * micros).round_down(each(1us, 10us, 100ms, 10s))
+  var desk = Desk { state: State { zone_name } }
+  expect desk.send("QUEUE a ford cars 30 1 2035-03-01 2035-03-31 00:00-24:00 0s") == "OK"
+  list = desk.send("BREAK x {start} 30")
+
+  desk.now = start + 1h
+  shown = copy desk.send("HELD").trim_prefix("OK 1\na/1 x ")
+  expect desk.send("SPOT a/1") == "OK 1\nx {shown} held"
+  expect desk.send("BREAK x {shown} 30") == list
+
+  if shown[..shown.size - "+00:00".size].cut('.').1 is some(fraction) {
+    expect fraction.bytes.last() is some('1'..='9')
+  }
+}
