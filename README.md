@@ -79,6 +79,8 @@ A break can't go back to any start that it has left, its first included, since t
 
 In `BEHIND`, `make-goods` counts the missed or clipped spots that are waiting, even those that have been clipped three times. `overdue` counts the never-sent spots whose due day is before today, even without `pace=even`. A contract is listed if either is above 0.
 
+A start is kept to the microsecond. `SPOT` and `HELD` show any fraction of a second, without trailing zeros.
+
 `HELD`, `UNPLACED` and `BEHIND` give 1,000 lines at a time. Pass the last spot or contract to get the next page.
 
 A change is on disk before its `OK`. After `ERR unconfirmed` or no reply, send the same line again, which never does anything twice.

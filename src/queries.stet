@@ -141,4 +141,6 @@ fn describe(spot: Spot, outcome: Outcome) -> Text {
   }
 }
 
-fn local_time(channel_zone: Zone, at: Moment) -> Text { channel_zone.format("%FT%T%:z", at) }
+fn local_time(channel_zone: Zone, at: Moment) -> Text {
+  channel_zone.format("%FT%T%.6f%:z", at).without_trailing_zeros()
+}
