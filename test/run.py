@@ -113,7 +113,11 @@ def check_hardest_break():
             assert playback.listing("MOVE c 2992-01-01T22:30:00-05:00") == spots
 
     with server():
-        assert Client("playback").listing(call.replace("23:00", "22:30", 1)) == spots
+        playback = Client("playback")
+        assert playback.listing(call.replace("23:00", "22:30", 1)) == spots
+        assert playback.send("MOVE c 2992-01-01T23:00:00-05:00").startswith("ERR superseded")
+        with timed("leaving all of its rivals out of a close break"):
+            assert playback.listing("BREAK d 2992-01-01T23:30:29-05:00 60") == []
 
 
 def check_longest_campaigns():
@@ -136,6 +140,10 @@ def check_longest_campaigns():
             spots = playback.listing("BREAK a 9999-12-30T12:00:00Z 3600")
             spots += playback.listing("BREAK b 9999-12-30T14:00:00Z 3600")
         assert len({spot[0] for spot in spots if spot[0].endswith("/1")}) == 200
+        with timed("filling and moving a break that's close to both"):
+            between = playback.listing("BREAK c 9999-12-30T13:00:01Z 3590")
+            assert playback.listing("MOVE c 9999-12-30T13:00:02Z") == between
+        assert len(between) == 100
         with timed("moving one to the calendar's last hour"):
             assert playback.listing("MOVE a 9999-12-31T22:59:59Z") == spots[:100]
 
