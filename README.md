@@ -60,7 +60,7 @@ A request is a line of words, and the first must be `AUTH staff|playback token`.
 | both | `CONTRACT contract` | Counts its spots by status |
 | both | `SPOT spot` | Lists each break that it was sent to, and what came of it |
 
-`QUEUE` takes these options, in any order. They bind make-goods too, and their days are on the channel's clock.
+`QUEUE` takes these options, in any order. They bind make-goods too, and their days are on the channel's clock. Days are calendar days, even when hours run past midnight. So `22:00-02:00` with `days=fri` allows Friday's first two hours and its last two, and `daily=1` allows a spot on each side of midnight.
 - `days=mon,wed,fri` names the weekdays allowed, from `mon tue wed thu fri sat sun`. Without it, all are. The campaign's dates on those weekdays are its *permitted days*.
 - `daily=N`, from 1 to 10,000, allows at most N attempts a day. Wholly missed ones don't count.
 - `pace=even` keeps each spot out of breaks that start before its *due day*. With C spots and D permitted days, spot n is due on permitted day number 1 + (n − 1) × D ÷ C, rounded down.
@@ -83,7 +83,7 @@ A start is kept to the microsecond. `SPOT` and `HELD` show any fraction of a sec
 
 `HELD`, `UNPLACED` and `BEHIND` give 1,000 lines at a time. Pass the last spot or contract to get the next page.
 
-A change is on disk before its `OK`. After `ERR unconfirmed` or no reply, send the same line again, which never does anything twice.
+A change is on disk before its `OK`. After `ERR unconfirmed` or no reply, send the same line again, which never does anything twice. Full memory also shows as `ERR unconfirmed`, so if that keeps coming, look in the server's log.
 
 Names have up to 64 of `a-z`, `0-9`, `.`, `-` and `_`. A spot or a break lasts up to 3,600 seconds, a break has up to 100 spots and a contract up to 10,000, and up to 10,000 campaigns can be running or to come.
 
@@ -100,7 +100,7 @@ These hold for today's commands, and for any that's added later:
 - Each spot in a new list has its contract's length, advertiser and category. That contract isn't canceled, and has no other spot in the list.
 - Each spot in a new or moved list keeps its contract's terms. The whole break is within the permitted days and hours, and keeps the spacing from that contract's other attempts. No daily limit is exceeded, and no paced spot goes before its due day.
 - A new or moved break is at least a second away from the spots of every other list. A wholly missed spot doesn't count, and a clipped one counts only for the seconds that it aired.
-- No spot in a new or moved list has a rival in a break that's less than 30 seconds away, measured in that way, unless that rival was wholly missed there.
+- No spot in a new or moved list has a rival in a break that's less than 30 seconds away, unless that rival was wholly missed there. The 30 seconds are measured as that one second is.
 - A list is only made before its break starts, so a make-good never goes into a break that's under way or over.
 - A break only moves before it starts, to a time that hasn't passed, and while none of its spots has an outcome. It keeps its length, and its attempts move with it. A move adds no attempt, and nothing else changes an attempt's time.
 - A break never goes back to a start that it has left, so a resent move can't undo a later one. Starts that it left under an earlier build aren't known.
@@ -130,4 +130,4 @@ Each save also checks some of the proved rules again (`State.rules`): that lists
 The proofs assume a few facts, which are checked where they're used. For example, each spot in a saved list has an attempt in that break, and aired for no more than its length.
 
 ## What's only tested
-Everything else, including which error a refusal gets, which contracts can't fit, that `CANCEL` takes effect, the listings and tallies, the size limits, clients that act at once, and that confirmed changes survive crashes and disk faults. So it's proved that an owed spot stays saved, and only tested that `UNPLACED` lists it. src/audit.tests checks the scheduling rules over random days of traffic, and test/run.py runs the built server with the largest contract, the hardest break and the longest campaigns.
+Everything else, including which error a refusal gets, which spot and term a refused move names, which contracts can't fit, that `CANCEL` takes effect, the listings and tallies, the size limits, clients that act at once, and that confirmed changes survive crashes and disk faults. So it's proved that an owed spot stays saved, even after three clips, and only tested that `BEHIND` counts it and `UNPLACED` lists it. src/audit.tests checks the scheduling rules over random days of traffic, and test/run.py runs the built server with the largest contract, the hardest break and the longest campaigns.

@@ -1,4 +1,5 @@
 # Reviews
+The owner has since settled every question in the two reviews below. README.md and NOTES.md have today's rules.
 
 ## 2027-01-08, at cec8700 (after MOVE)
 **No bug found.**
