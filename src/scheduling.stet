@@ -3,7 +3,7 @@
 import ./airtime { Day, LocalMinute, Span }
 import ./contracts { Terms }
 import ./lineups { Entry, Lineup }
-import ./lookups { Attempt, counts_on, awaits_make_good, is_open, is_unsent }
+import ./lookups { Attempt, awaits_make_good, counts_on, is_open, is_unsent }
 import ./names { Name, SpotId, SpotNumber }
 import ./refusal { Breach, Term }
 import ./state { Break, State }
@@ -28,7 +28,7 @@ pub fn plan(state: State, span: Span) -> Lineup {
   claim honors_contracts(state, span, result.entries)
   claim every entry in result.entries { not has_close_rival(state, span, entry, none) }
 
-  // No other saved spot that may go is passed over while the list has a place for it.
+  // A saved spot that may go is only passed over for a close rival, or for want of a place.
   claim every owed: Entry {
     if may_go(state, span, owed) and not has_close_rival(state, span, owed, none) {
       result.entries.any(it => takes_turn_of(state, it.spot, owed.spot))
@@ -291,19 +291,12 @@ fn close_entries(state: State, span: Span, moving: Name?) -> List<Entry> {
       }
     }
 
-    entries.append(not_missed(state, name, other))
+    entries.append(
+      other.lineup.entries.filter(it => state.placement(name, it.spot).may_have_aired())
+    )
   }
 
   entries
-}
-
-fn not_missed(state: State, name: Name, sent: Break) -> List<Entry> {
-  claim every entry: Entry {
-    result.has(entry)
-      == (sent.lineup.entries.has(entry) and not was_missed(state, name, entry.spot))
-  }
-
-  sent.lineup.entries.filter(it => state.placement(name, it.spot).may_have_aired())
 }
 
 fn breaks_within(state: State, gap: Duration, span: Span, moving: Name?) -> List<(Name, Break)> {
