@@ -1,6 +1,6 @@
-import ./desk { Desk, in_new_york, moment, new_york_time, on_monday }
+import ./desk { Desk, break_line, march, moment, mon_to_fri, queue_line }
 
-const trucks = "QUEUE trucks ford cars 30 1 2027-03-01 2027-03-07 06:00-22:00 1h"
+const trucks = queue_line("trucks ford cars", hours: "06:00-22:00", spacing: "1h")
 
 test "queuing a contract again is harmless, unless its terms differ" {
   var desk = Desk {}
@@ -10,10 +10,10 @@ test "queuing a contract again is harmless, unless its terms differ" {
   expect desk.state.contracts.size() == 1
 }
 
-const working_week = "QUEUE a ford cars 30 5 2035-03-05 2035-03-09 00:00-24:00 0s"
+const working_week = queue_line("a ford cars", count: 5, dates: mon_to_fri)
 
 test "a contract's options can be repeated in any order, but not changed" {
-  var desk = in_new_york()
+  var desk = Desk {}
   for options in ["days=mon,fri daily=3", "daily=3 days=fri,mon"] {
     expect desk.send("{working_week} {options}") == "OK"
   }
@@ -31,31 +31,31 @@ test "a contract's options can be repeated in any order, but not changed" {
 }
 
 test "naming all seven weekdays is the same as naming none" {
-  var desk = in_new_york()
+  var desk = Desk {}
   expect desk.send(working_week) == "OK"
   expect desk.send("{working_week} days=mon,tue,wed,thu,fri,sat,sun") == "OK"
 }
 
 test "a contract that can't fit is told so, even if its name is taken or its campaign has ended" {
-  var desk = in_new_york()
+  var desk = Desk {}
   line = "{working_week} {each("days=sat,sun", "days=sat,sun daily=9", "days=mon,fri daily=2")}"
   expect desk.send(line) == "ERR cannot_fit"
   expect desk.send("{line} more") == "ERR bad_option"
   expect desk.send(working_week) == "OK"
   expect desk.send(line) == "ERR cannot_fit"
 
-  desk.now = new_york_time("10T00:00")
+  desk.set_time("10T00:00")
   expect desk.send(line.replace("QUEUE a", "QUEUE b")) == "ERR cannot_fit"
 }
 
 test "a contract fits if its daily limit leaves just enough room" {
-  var desk = in_new_york()
+  var desk = Desk {}
   expect desk.send("{working_week} {each("daily=1", "days=wed daily=5", "daily=10000")}") == "OK"
 }
 
 test "a campaign can be queued until its last day ends on the channel's clock" {
-  var desk = Desk { state: State { zone_name: "America/New_York" } }
-  desk.now = moment("2027-03-08T00:00:00-05:00")
+  var desk = Desk {}
+  desk.set_time("08T00:00")
   expect desk.send(trucks) == "ERR ended"
   desk.now -= 1s
   expect desk.send(trucks) == "OK"
@@ -75,7 +75,7 @@ test "10,000 campaigns can be open, and one that ends or is canceled makes room"
   // Only the contracts count, and it's far quicker to copy them than to queue them.
   contract = desk.state.contract("c1")
   for i in 2..10_000 { desk.state.contracts.insert("c{i}", contract) }
-  desk.queue("short", last_day: 1)
+  desk.queue("short", dates: (1, 1))
   expect desk.send(trucks) == "ERR full"
 
   desk.set_time("02T00:00")
@@ -88,11 +88,11 @@ test "10,000 campaigns can be open, and one that ends or is canceled makes room"
 test "calling for a break again gives the same list, even once it has started" {
   var desk = Desk {}
   expect desk.send(trucks) == "OK"
-  expect desk.send("BREAK noon 2027-03-01T12:00:00Z 120") == "OK 1\ntrucks/1 30 ford cars"
+  expect desk.send(break_line("noon", "01T12:00", 120)) == "OK 1\ntrucks/1 30 ford cars"
 
   desk.queue("coke")
-  desk.now = moment("2027-03-01T12:00:01Z")
-  expect desk.send("BREAK noon 2027-03-01T07:00:00-05:00 120") == "OK 1\ntrucks/1 30 ford cars"
+  desk.set_time("01T12:00:01")
+  expect desk.send("BREAK noon 2035-03-01T17:00:00Z 120") == "OK 1\ntrucks/1 30 ford cars"
   expect desk.call("noon", "01T12:00", 20) == "ERR exists"
   expect desk.call("noon", "01T13:00") == "ERR exists"
   expect desk.call("other", "01T12:00") == "ERR started"
@@ -113,7 +113,7 @@ test "a break can't lie inside the longest one, or touch its end" {
   expect desk.call("a", "01T12:00", 3_600) == "ford/1"
   desk.queue("coke")
   expect desk.call("b", each("01T12:06", "01T12:57", "01T13:00")) == "ERR overlap"
-  expect desk.send("BREAK b 2027-03-01T13:00:01Z 60") == "OK 1\ncoke/1 30 coke coke"
+  expect desk.send(break_line("b", "01T13:00:01", 60)) == "OK 1\ncoke/1 30 coke coke"
 }
 
 test "a fraction of a second doesn't separate two breaks" {
@@ -122,10 +122,10 @@ test "a fraction of a second doesn't separate two breaks" {
   expect desk.call("a", "01T12:00", 3_600) == "ford/1"
   desk.queue("coke")
   for start in ["11:59:29.001", "11:59:29.999", "13:00:00.001", "13:00:00.999"] {
-    expect desk.send("BREAK b 2027-03-01T{start}Z 30") == "ERR overlap"
+    expect desk.send(break_line("b", "01T{start}", 30)) == "ERR overlap"
   }
 
-  expect desk.send("BREAK b 2027-03-01T{each("11:59:28.999", "13:00:01.001")}Z 30")
+  expect desk.send(break_line("b", "01T{each("11:59:28.999", "13:00:01.001")}", 30))
     == "OK 1\ncoke/1 30 coke coke"
 }
 
@@ -165,9 +165,9 @@ test "a list isn't given out again while only some of its spots have outcomes" {
 // The break at noon has two rivals, with these spots between them.
 fn with_rivals_around(separators: [Str]) -> Desk {
   var desk = Desk {}
-  desk.queue("ford", category: "cars")
+  desk.queue("ford ford cars")
   for name in separators { desk.queue(name) }
-  desk.queue("fiat", category: "cars")
+  desk.queue("fiat fiat cars")
   expect desk.call("a", "01T12:00") == "ford/1 {separators.join("/1 ")}/1 fiat/1"
   desk
 }
@@ -211,10 +211,10 @@ test "a clipped spot keeps the time for which it was on the air" {
   desk.set_time("01T12:00")
   expect desk.send("REPORT a ford/1 {each(0, 10, 30)}").starts_with("OK")
   expect desk.send("REPORT a coke/1 20") == "OK clipped"
-  expect desk.send("BREAK b 2027-03-01T12:00:{each(31, 50)}Z 60") == "ERR overlap"
+  expect desk.send(break_line("b", "01T12:00:{each(31, 50)}", 60)) == "ERR overlap"
 
   desk.queue("visa")
-  expect desk.send("BREAK b 2027-03-01T12:00:51Z 60").contains("visa/1")
+  expect desk.send(break_line("b", "01T12:00:51", 60)).contains("visa/1")
 }
 
 // Nothing has been heard of ford's spot since it was sent to a break an hour ago.
@@ -291,31 +291,29 @@ const list_x = "OK 2\na/1 30 ford cars\nb/1 15 coke soda"
 
 // It's 09:00, and the break x is at 20:00.
 fn with_break_x() -> Desk {
-  var desk = in_new_york()
-  desk.now = moment(on_monday("09:00:00"))
-  expect desk.send("QUEUE a ford cars 30 2 2035-03-05 2035-03-09 00:00-24:00 0s") == "OK"
-  expect desk.send("QUEUE b coke soda 15 1 2035-03-05 2035-03-09 00:00-24:00 0s") == "OK"
-  expect desk.send("BREAK x {on_monday("20:00:00")} 60") == list_x
+  var desk = Desk {}
+  desk.set_time("05T09:00")
+  desk.queue("a ford cars", count: 2, dates: mon_to_fri)
+  desk.queue("b coke soda", dates: mon_to_fri, length: 15)
+  expect desk.send(break_line("x", "05T20:00", 60)) == list_x
   desk
 }
 
-fn Desk.move_x(edit self, clock: Str) -> Text { @send("MOVE x {on_monday(clock)}") }
-
 test "a moved break keeps its list and its length, and is called for at its new start" {
   var desk = with_break_x()
-  expect desk.send("QUEUE c visa cards 15 1 2035-03-05 2035-03-09 00:00-24:00 0s") == "OK"
-  expect desk.move_x("20:10:00") == list_x
+  desk.queue("c visa cards", dates: mon_to_fri, length: 15)
+  expect desk.move("x", "05T20:10") == list_x
   expect desk.send("SPOT a/1") == "OK 1\nx 2035-03-05T20:10:00-05:00 sent"
-  expect desk.send("BREAK x {on_monday("20:10:00")} 60") == list_x
-  expect desk.send("BREAK x {on_monday("20:00:00")} 60") == "ERR exists"
+  expect desk.send(break_line("x", "05T20:10", 60)) == list_x
+  expect desk.send(break_line("x", "05T20:00", 60)) == "ERR exists"
 }
 
 test "reports are accepted from a break's new start, and awaited from its new end" {
   var desk = with_break_x()
-  expect desk.move_x("20:10:00") == list_x
-  desk.now = moment(on_monday("20:05:00"))
+  expect desk.move("x", "05T20:10") == list_x
+  desk.set_time("05T20:05")
   expect desk.send("REPORT x a/1 30") == "ERR early"
-  desk.now = moment(on_monday("20:25:59"))
+  desk.set_time("05T20:25:59")
   expect desk.send("HELD") == "OK 0"
   desk.now += 1s
   expect desk.send("HELD")
@@ -324,72 +322,76 @@ test "reports are accepted from a break's new start, and awaited from its new en
 
 test "a break that was moved earlier is reported on before its old start" {
   var desk = with_break_x()
-  expect desk.move_x("19:50:00") == list_x
-  desk.now = moment(on_monday("19:50:00"))
+  expect desk.move("x", "05T19:50") == list_x
+  desk.set_time("05T19:50")
   expect desk.send("REPORT x a/1 30") == "OK aired"
 }
 
 test "a move frees the break's old time, and can't run into another break" {
   var desk = with_break_x()
-  for clock in ["20:00:30", "19:50:00"] { expect desk.move_x(clock) == list_x }
-  expect desk.send("BREAK y {on_monday("19:51:00")} 60") == "ERR overlap"
-  expect desk.send("BREAK y {on_monday("20:00:00")} 60") == "OK 1\na/2 30 ford cars"
-  expect desk.move_x(each("19:59:00", "20:01:00")) == "ERR overlap"
+  for start in ["05T20:00:30", "05T19:50"] { expect desk.move("x", start) == list_x }
+  expect desk.send(break_line("y", "05T19:51", 60)) == "ERR overlap"
+  expect desk.send(break_line("y", "05T20:00", 60)) == "OK 1\na/2 30 ford cars"
+  expect desk.move("x", each("05T19:59", "05T20:01")) == "ERR overlap"
   expect desk.send("SPOT a/1") == "OK 1\nx 2035-03-05T19:50:00-05:00 sent"
-  expect desk.move_x(each("19:58:59", "20:01:01")) == list_x
+  expect desk.move("x", each("05T19:58:59", "05T20:01:01")) == list_x
 }
 
 test "once a break has started, its move can be repeated, but it can't move again" {
   var desk = with_break_x()
-  expect desk.move_x("20:10:00") == list_x
-  desk.now = moment(on_monday(each("20:10:30", "23:00:00")))
-  expect desk.move_x("20:10:00") == list_x
+  expect desk.move("x", "05T20:10") == list_x
+  desk.set_time(each("05T20:10:30", "05T23:00"))
+  expect desk.move("x", "05T20:10") == list_x
   expect desk.send("MOVE x 2035-03-06T01:10:00Z") == list_x
-  expect desk.move_x(each("20:30:00", "23:30:00")) == "ERR started"
+  expect desk.move("x", each("05T20:30", "05T23:30")) == "ERR started"
 }
 
 test "a start hasn't passed at that very instant" {
   var desk = with_break_x()
-  (now, start) = each(("20:00:00", "20:10:00"), ("19:00:00", "19:00:00"))
-  desk.now = moment(on_monday(now)) + 1ms
-  expect desk.move_x(start) == "ERR started"
+  (now, start) = each(("05T20:00", "05T20:10"), ("05T19:00", "05T19:00"))
+  desk.set_time(now)
+  desk.now += 1ms
+  expect desk.move("x", start) == "ERR started"
   desk.now -= 1ms
-  expect desk.move_x(start) == list_x
+  expect desk.move("x", start) == list_x
 }
 
 test "a canceled contract's spot moves with its break, but a spot with an outcome stops the move" {
   var desk = with_break_x()
   expect desk.send("CANCEL b") == "OK"
-  expect desk.move_x("20:10:00") == list_x
+  expect desk.move("x", "05T20:10") == list_x
   expect desk.send("REPORT x b/1 0") == "OK missed"
-  expect desk.move_x(each("20:20:00", "20:10:00", "08:59:00")) == "ERR reported"
+  expect desk.move("x", each("05T20:20", "05T20:10", "05T08:59")) == "ERR reported"
 }
 
 test "a move needs a known break, and a start that hasn't passed" {
   var desk = with_break_x()
-  expect desk.move_x("08:59:00") == "ERR started"
-  expect desk.send("MOVE z {on_monday(each("20:10:00", "08:59:00"))}") == "ERR missing"
+  expect desk.move("x", "05T08:59") == "ERR started"
+  expect desk.move("z", each("05T20:10", "05T08:59")) == "ERR missing"
 }
 
 test "a break is only kept from the very starts that it has left, and another can move to them" {
   var desk = with_break_x()
-  expect desk.send("BREAK y {on_monday("21:00:00")} 60") == "OK 1\na/2 30 ford cars"
-  expect desk.move_x("21:00:00") == "ERR overlap"
-  for clock in ["20:10:00", "20:00:00.000001", "20:20:00"] { expect desk.move_x(clock) == list_x }
-  expect desk.move_x("20:00:00.000001") == "ERR superseded"
+  expect desk.send(break_line("y", "05T21:00", 60)) == "OK 1\na/2 30 ford cars"
+  expect desk.move("x", "05T21:00") == "ERR overlap"
+  for start in ["05T20:10", "05T20:00:00.000001", "05T20:20"] {
+    expect desk.move("x", start) == list_x
+  }
 
-  expect desk.send("MOVE y {on_monday("20:00:00")}") == "OK 1\na/2 30 ford cars"
-  expect desk.move_x("20:00:00") == "ERR superseded"
-  expect desk.move_x("21:00:00") == list_x
+  expect desk.move("x", "05T20:00:00.000001") == "ERR superseded"
+
+  expect desk.move("y", "05T20:00") == "OK 1\na/2 30 ford cars"
+  expect desk.move("x", "05T20:00") == "ERR superseded"
+  expect desk.move("x", "05T21:00") == list_x
   expect desk.send("REPORT x b/1 0") == "OK missed"
-  expect desk.move_x("20:10:00") == "ERR reported"
+  expect desk.move("x", "05T20:10") == "ERR reported"
 }
 
 test "a break with no spots can be moved" {
-  var desk = in_new_york()
-  expect desk.send("BREAK x {on_monday("20:00:00")} 60") == "OK 0"
-  expect desk.move_x("20:10:00") == "OK 0"
-  expect desk.send("BREAK x {on_monday("20:00:00")} 60") == "ERR exists"
+  var desk = Desk {}
+  expect desk.send(break_line("x", "05T20:00", 60)) == "OK 0"
+  expect desk.move("x", "05T20:10") == "OK 0"
+  expect desk.send(break_line("x", "05T20:00", 60)) == "ERR exists"
 }
 
 // ## Rivals in close breaks
@@ -399,66 +401,65 @@ const fiat_list = "OK 1\nv/1 30 fiat cars"
 
 // Each of these contracts has one spot, which may air at any time from Monday to Friday.
 fn with_spots(products: [Str]) -> Desk {
-  var desk = in_new_york()
-  for product in products {
-    expect desk.send("QUEUE {product} 30 1 2035-03-05 2035-03-09 00:00-24:00 0s") == "OK"
-  }
-
+  var desk = Desk {}
+  for product in products { desk.queue(product, dates: mon_to_fri) }
   desk
 }
 
 test "a retry just after a cut break leaves out the rivals of what aired" {
   var desk = with_spots(["f ford cars", "v fiat cars", "c coke soda"])
-  expect desk.call_at("05T20:00", 90) == "f/1 c/1 v/1"
-  desk.now = moment(on_monday("20:00:30"))
+  expect desk.call("b1", "05T20:00", 90) == "f/1 c/1 v/1"
+  desk.set_time("05T20:00:30")
   for airing in ["f/1 30", "c/1 0", "v/1 0"] {
-    expect desk.send("REPORT 05t2000 {airing}").starts_with("OK")
+    expect desk.send("REPORT b1 {airing}").starts_with("OK")
   }
 
-  expect desk.send("BREAK retry {on_monday("20:00:31")} 60") == "OK 1\nc/1 30 coke soda"
-  expect desk.send("BREAK next {on_monday("20:01:32")} 30") == fiat_list
+  expect desk.send(break_line("retry", "05T20:00:31", 60)) == "OK 1\nc/1 30 coke soda"
+  expect desk.send(break_line("next", "05T20:01:32", 30)) == fiat_list
 }
 
 test "rivals' breaks are 30 seconds apart, whether they're called for or moved" {
   var desk = with_spots(["f ford cars", "v fiat cars"])
-  expect desk.send("BREAK x {on_monday("20:00:00")} 30") == ford_list
+  expect desk.send(break_line("x", "05T20:00", 30)) == ford_list
   if each(false, true) { expect desk.send("CANCEL f") == "OK" }
-  (later, earlier) = each(("20:00:59", "19:59:01"), ("20:00:59.999999", "19:59:00.000001"))
-  expect desk.send("BREAK later {on_monday(later)} 30") == "OK 0"
-  expect desk.send("BREAK earlier {on_monday(earlier)} 30") == "OK 0"
-  expect desk.send("BREAK y {on_monday("20:01:00")} 30") == fiat_list
+  (later, earlier) =
+    each(("05T20:00:59", "05T19:59:01"), ("05T20:00:59.999999", "05T19:59:00.000001"))
+  expect desk.send(break_line("later", later, 30)) == "OK 0"
+  expect desk.send(break_line("earlier", earlier, 30)) == "OK 0"
+  expect desk.send(break_line("y", "05T20:01", 30)) == fiat_list
 
-  expect desk.send("MOVE y {on_monday(each(later, earlier))}") == "ERR overlap"
-  expect desk.move_x("20:00:01") == "ERR overlap"
+  expect desk.move("y", each(later, earlier)) == "ERR overlap"
+  expect desk.move("x", "05T20:00:01") == "ERR overlap"
   expect desk.send("REPORT x f/1 0") == "OK missed"
-  expect desk.send("MOVE y {on_monday(later)}") == fiat_list
+  expect desk.move("y", later) == fiat_list
 }
 
 test "a rival counts anywhere in a close break, which lasts until its last spot left the air" {
   var desk = with_spots(["f ford cars", "c coke soda"])
-  expect desk.call_at("05T20:00", 3_600) == "f/1 c/1"
-  expect desk.send("QUEUE v fiat cars 30 1 2035-03-05 2035-03-05 00:00-24:00 0s") == "OK"
-  desk.now = new_york_time("05T20:00")
-  expect desk.send("REPORT 05t2000 f/1 10") == "OK clipped"
-  (coke_aired, clear_at) = each((none, "21:00:30"), (some(20), "20:01:20"), (some(0), "20:00:40"))
+  expect desk.call("b1", "05T20:00", 3_600) == "f/1 c/1"
+  desk.queue("v fiat cars", dates: (5, 5))
+  desk.set_time("05T20:00")
+  expect desk.send("REPORT b1 f/1 10") == "OK clipped"
+  (coke_aired, clear_at) =
+    each((none, "05T21:00:30"), (some(20), "05T20:01:20"), (some(0), "05T20:00:40"))
   if coke_aired is some(seconds) {
-    expect desk.send("REPORT 05t2000 c/1 {seconds}").starts_with("OK")
+    expect desk.send("REPORT b1 c/1 {seconds}").starts_with("OK")
   }
 
   for name in ["f", "c"] { expect desk.send("CANCEL {name}") == "OK" }
   (early_by, list) = each((1us, "OK 0"), (0s, fiat_list))
-  expect desk.send("BREAK y {moment(on_monday(clear_at)) - early_by} 30") == list
+  expect desk.send("BREAK y {moment(march(clear_at)) - early_by} 30") == list
 }
 
 test "a wholly missed rival doesn't count, though its break is close and it's been sent again" {
   var desk = with_spots(["f ford cars", "c coke soda", "v fiat cars"])
-  expect desk.call_at("05T20:00", 60) == "f/1 c/1"
-  expect desk.send("REPORT 05t2000 f/1 0") == "OK missed"
-  expect desk.call_at("05T22:00") == "f/1"
-  expect desk.send("BREAK y {on_monday("20:01:01")} 30") == fiat_list
+  expect desk.call("b1", "05T20:00", 60) == "f/1 c/1"
+  expect desk.send("REPORT b1 f/1 0") == "OK missed"
+  expect desk.call("b2", "05T22:00", 30) == "f/1"
+  expect desk.send(break_line("y", "05T20:01:01", 30)) == fiat_list
 }
 
 test "a list that has two rivals can move close to its own old time" {
   var desk = with_rivals_around(["coke"])
-  expect desk.send("MOVE a 2027-03-01T12:02:01Z").starts_with("OK 3")
+  expect desk.move("a", "01T12:02:01").starts_with("OK 3")
 }

@@ -4,7 +4,7 @@ import server/scenarios {
   checkpoint, count_writes_containing, move_clock, power_loss, send_sigterm, set_disk_fault, start,
   wait, write_bytes,
 }
-import ./desk { moment, on_monday }
+import ./desk { march, moment }
 import ./names { SpotId }
 import ./refusal { Breach, Refusal }
 
@@ -493,7 +493,7 @@ test "when a spot is taken back as its break moves, it's missed once, at the bre
 // It's 09:00, and the contract "a" has two spots.
 fn on_monday_morning(scenario: fn()) {
   with_server_in("America/New_York", () => {
-    skip_to(on_monday("09:00:00"))
+    skip_to(march("05T09:00"))
     expect send("staff", "QUEUE a ford cars 30 2 2035-03-05 2035-03-09 00:00-24:00 0s") == "OK"
     scenario()
   })
@@ -516,16 +516,16 @@ test "a spot that's been clipped three times stays owed over a restart, and isn'
       (12, "playback", "REPORT", 10),
       (13, "staff", "REVIEW", 29),
     ] {
-      expect send("playback", "BREAK b{hour} {on_monday("{hour}:00:00")} 30") == list_of("a/1")
-      skip_to(on_monday("{hour}:30:00"))
+      expect send("playback", "BREAK b{hour} {march("05T{hour}:00")} 30") == list_of("a/1")
+      skip_to(march("05T{hour}:30"))
       expect send(connection, "{verb} b{hour} a/1 {seconds}").starts_with("OK")
     }
 
     restart()
-    expect send("after", "BREAK b14 {on_monday("14:00:00")} 30") == list_of("a/2")
-    skip_to(on_monday("14:30:00"))
+    expect send("after", "BREAK b14 {march("05T14:00")} 30") == list_of("a/2")
+    skip_to(march("05T14:30"))
     expect send("after", "REPORT b14 a/2 30") == "OK aired"
-    expect send("after", "BREAK b15 {on_monday("15:00:00")} 30") == "OK 0"
+    expect send("after", "BREAK b15 {march("05T15:00")} 30") == "OK 0"
     expect send("after", "BEHIND") == "OK 1\na ford 2035-03-09 1 0"
     expect send("after", "CONTRACT a") == "OK waiting=1 sent=0 held=0 aired=1 unplaced=0 canceled=0"
     expect send("after", "UNPLACED") == "OK 0"
@@ -537,30 +537,30 @@ test "a spot that's been clipped three times stays owed over a restart, and isn'
 
 test "a move that's sent again after a later one is refused, even after a restart" {
   on_monday_morning(() => {
-    expect send("playback", "BREAK x {on_monday("20:00:00")} 30") == list_of("a/1")
+    expect send("playback", "BREAK x {march("05T20:00")} 30") == list_of("a/1")
     for clock in ["20:10:00", "20:20:00"] {
-      expect send("playback", "MOVE x {on_monday(clock)}") == list_of("a/1")
+      expect send("playback", "MOVE x {march("05T{clock}")}") == list_of("a/1")
     }
 
     restart()
-    for left in [on_monday("20:10:00"), "2035-03-06T01:10:00Z", on_monday("20:00:00")] {
+    for left in [march("05T20:10"), "2035-03-06T01:10:00Z", march("05T20:00")] {
       expect send("after", "MOVE x {left}").starts_with("ERR superseded ")
     }
 
     expect send("after", "SPOT a/1") == "OK 1\nx 2035-03-05T20:20:00-05:00 sent"
     for clock in ["20:20:00", "20:10:01"] {
-      expect send("after", "MOVE x {on_monday(clock)}") == list_of("a/1")
+      expect send("after", "MOVE x {march("05T{clock}")}") == list_of("a/1")
     }
 
-    expect send("after", "BREAK y {on_monday("20:20:00")} 30") == list_of("a/2")
-    skip_to(on_monday("20:15:00"))
-    expect send("after", "MOVE x {on_monday("20:10:00")}").starts_with("ERR superseded ")
+    expect send("after", "BREAK y {march("05T20:20")} 30") == list_of("a/2")
+    skip_to(march("05T20:15"))
+    expect send("after", "MOVE x {march("05T20:10")}").starts_with("ERR superseded ")
   })
 }
 
 test "a move that's outside a contract's terms is told which, and isn't told to take spots back" {
   on_monday_morning(() => {
-    expect send("playback", "BREAK x {on_monday("20:00:00")} 30") == list_of("a/1")
+    expect send("playback", "BREAK x {march("05T20:00")} 30") == list_of("a/1")
     expect send("playback", "MOVE x 2035-03-10T12:00:00-05:00")
       == "ERR outside_terms a/1 days that spot's contract doesn't allow the new time"
   })
@@ -568,14 +568,14 @@ test "a move that's outside a contract's terms is told which, and isn't told to 
 
 test "a start is shown with its fraction of a second, even after a move and a restart" {
   on_monday_morning(() => {
-    expect send("playback", "BREAK x {on_monday("20:00:00.040")} 30") == list_of("a/1")
+    expect send("playback", "BREAK x {march("05T20:00:00.040")} 30") == list_of("a/1")
     expect send("playback", "SPOT a/1") == "OK 1\nx 2035-03-05T20:00:00.04-05:00 sent"
-    expect send("playback", "MOVE x {on_monday("20:10:00.5")}") == list_of("a/1")
+    expect send("playback", "MOVE x {march("05T20:10:00.5")}") == list_of("a/1")
 
     restart()
     expect send("after", "SPOT a/1") == "OK 1\nx 2035-03-05T20:10:00.5-05:00 sent"
     expect send("after", "BREAK x 2035-03-05T20:10:00.5-05:00 30") == list_of("a/1")
-    skip_to(on_monday("20:30:00"))
+    skip_to(march("05T20:30"))
     expect send("after", "HELD") == "OK 1\na/1 x 2035-03-05T20:10:00.5-05:00"
   })
 }

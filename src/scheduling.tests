@@ -1,4 +1,4 @@
-import ./desk { Desk, in_new_york, new_york_time }
+import ./desk { Desk, break_line, mon_to_fri }
 
 test "a contract's spots go out in order, one to a break, until none is left" {
   var desk = Desk {}
@@ -11,34 +11,24 @@ test "a contract's spots go out in order, one to a break, until none is left" {
 test "the contract with the least time left goes first, and then the one that was queued first" {
   var desk = Desk {}
   for name in ["visa", "coke"] { desk.queue(name) }
-  desk.queue("ford", last_day: 2)
+  desk.queue("ford", dates: (1, 2))
   expect desk.call("a", "01T12:00", 60) == "ford/1 visa/1"
 }
 
 test "time left is the permitted days to come, times the minutes in a day's hours" {
-  var desk = in_new_york()
-  for line in [
-    "QUEUE all ford cars 30 5 2035-03-05 2035-03-05 00:00-24:00 0s",
-    "QUEUE prime coke soda 30 5 2035-03-05 2035-03-07 19:00-22:00,20:00-23:00 0s",
-    "QUEUE mon visa cards 30 5 2035-03-05 2035-03-11 12:00-23:00 0s days=mon",
-  ] {
-    expect desk.send(line) == "OK"
-  }
-
-  expect desk.call_at("05T20:00", 90) == "mon/1 prime/1 all/1"
+  var desk = Desk {}
+  desk.queue("all ford cars", count: 5, dates: (5, 5))
+  desk.queue("prime coke soda", count: 5, dates: (5, 7), hours: "19:00-22:00,20:00-23:00")
+  desk.queue("mon visa cards", count: 5, dates: (5, 11), hours: "12:00-23:00", options: "days=mon")
+  expect desk.call("b1", "05T20:00", 90) == "mon/1 prime/1 all/1"
 }
 
 test "time left counts from the whole of the day that the break starts" {
-  var desk = in_new_york()
-  for line in [
-    "QUEUE short ford cars 30 5 2035-03-01 2035-03-09 22:00-01:00 0s",
-    "QUEUE long coke soda 30 5 2035-03-07 2035-03-08 20:00-01:00 0s",
-  ] {
-    expect desk.send(line) == "OK"
-  }
-
-  expect desk.call_at("07T23:59", 120) == "short/1 long/1"  // 540 and 600 minutes
-  expect desk.call_at("08T22:00", 120) == "long/2 short/2"  // 300 and 360
+  var desk = Desk {}
+  desk.queue("short ford cars", count: 5, dates: (1, 9), hours: "22:00-01:00")
+  desk.queue("long coke soda", count: 5, dates: (7, 8), hours: "20:00-01:00")
+  expect desk.call("b1", "07T23:59") == "short/1 long/1"  // 540 and 600 minutes
+  expect desk.call("b2", "08T22:00") == "long/2 short/2"  // 300 and 360
 }
 
 test "the order of queuing outlasts a cancellation" {
@@ -56,12 +46,12 @@ test "a break has at most 100 spots" {
 }
 
 test "hours are on the channel's clock, in winter and in summer" {
-  var desk = Desk { state: State { zone_name: "America/New_York" } }
-  desk.queue("ford", count: 9, last_day: 31, hours: "18:00-19:00")
-  expect desk.call("a", "13T22:30") == ""
-  expect desk.call("b", "13T23:30") == "ford/1"
-  expect desk.call("c", "14T22:30") == "ford/2"
-  expect desk.call("d", "14T23:30") == ""
+  var desk = Desk {}
+  desk.queue("ford", count: 9, dates: (1, 31), hours: "18:00-19:00")
+  expect desk.call("a", "10T17:30") == ""
+  expect desk.call("b", "10T18:30") == "ford/1"
+  expect desk.call("c", "11T18:30") == "ford/2"
+  expect desk.call("d", "11T19:30") == ""
 }
 
 test "spacing is kept when breaks are called for out of order" {
@@ -78,13 +68,13 @@ test "a spacing is kept to the second" {
   var desk = Desk {}
   desk.queue("ford", count: 2, spacing: "1h1m30s")
   expect desk.call("a", "01T12:00", 60) == "ford/1"
-  expect desk.send("BREAK b 2027-03-01T13:02:29Z 30") == "OK 0"
-  expect desk.send("BREAK c 2027-03-01T13:02:30Z 30") == "OK 1\nford/2 30 ford ford"
+  expect desk.send(break_line("b", "01T13:02:29", 30)) == "OK 0"
+  expect desk.send(break_line("c", "01T13:02:30", 30)) == "OK 1\nford/2 30 ford ford"
 }
 
 test "the latest time that can be written gets an answer in any zone" {
   var desk = Desk { state: State { zone_name: each("Pacific/Kiritimati", "Pacific/Pago_Pago") } }
-  expect desk.send("QUEUE ford ford cars 30 1 2027-03-01 9999-12-30 00:00-24:00 0s") == "OK"
+  expect desk.send("QUEUE ford ford cars 30 1 2035-03-01 9999-12-30 00:00-24:00 0s") == "OK"
   expect desk.send("BREAK a 9999-12-31T23:59:59Z 3600") == "OK 0"
 }
 
@@ -116,11 +106,11 @@ test "a make-good waits for the contract's hours, and goes out once" {
 test "a make-good can take the last seconds of its campaign" {
   (zone_name, offset) = each(("UTC", "Z"), ("America/New_York", "-05:00"), ("Asia/Tokyo", "+09:00"))
   var desk = Desk { state: State { zone_name } }
-  desk.queue("ford", last_day: 1)
-  expect desk.call("a", "01T12:00") == "ford/1"
+  desk.queue("ford", dates: (1, 1))
+  expect desk.call("a", "01T07:00") == "ford/1"
   expect desk.send("REPORT a ford/1 0") == "OK missed"
-  expect desk.send("BREAK b 2027-03-01T23:59:31{offset} 30") == "OK 0"
-  expect desk.send("BREAK c 2027-03-01T23:59:30{offset} 30") == "OK 1\nford/1 30 ford ford"
+  expect desk.send("BREAK b 2035-03-01T23:59:31{offset} 30") == "OK 0"
+  expect desk.send("BREAK c 2035-03-01T23:59:30{offset} 30") == "OK 1\nford/1 30 ford ford"
 }
 
 test "a make-good is spaced from a clipped airing, but not from one that nobody saw" {
@@ -150,7 +140,7 @@ test "a spot that's taken back ahead of time goes in the break that replaces its
 
 test "a break with a mistaken date doesn't keep its spots from the rest of their campaign" {
   var desk = Desk {}
-  desk.queue("ford", last_day: 30)
+  desk.queue("ford", dates: (1, 30))
   expect desk.call("typo", "30T23:00") == "ford/1"
   expect desk.send("REPORT typo ford/1 0") == "OK missed"
   expect desk.call("meant", "03T23:00") == "ford/1"
@@ -190,14 +180,14 @@ test "a spot that's been clipped three times holds up no make-good, and gives no
 
   expect desk.call("a", "01T20:00") == "coke/1 ford/2"
   expect desk.send("REPORT a ford/2 0") == "OK missed"
-  expect desk.send("BEHIND") == "OK 1\nford ford 2027-03-07 2 0"
+  expect desk.send("BEHIND") == "OK 1\nford ford 2035-03-07 2 0"
   expect desk.call("b", "01T20:30") == "ford/2"
 }
 
 test "a make-good goes before other contracts, unless they have less time left" {
   var desk = Desk {}
   desk.queue("coke", hours: "13:00-15:00")
-  desk.queue("visa", last_day: 1, hours: "13:00-14:00")
+  desk.queue("visa", dates: (1, 1), hours: "13:00-14:00")
   desk.queue("ford", hours: "12:00-14:00")
   expect desk.call("a", "01T12:00") == "ford/1"
   expect desk.send("REPORT a ford/1 0") == "OK missed"
@@ -205,70 +195,71 @@ test "a make-good goes before other contracts, unless they have less time left" 
 }
 
 test "the whole break has to be on permitted days, and the campaign outlasts the last of them" {
-  var desk = in_new_york()
-  expect desk.send("QUEUE a ford cars 30 2 2035-03-01 2035-03-04 22:00-02:00 0s days=fri") == "OK"
-  expect desk.call_at("01T23:59", 120) == ""
-  expect desk.call_at("02T01:00") == "a/1"
-  expect desk.call_at("02T23:59", 120) == ""
-  expect desk.call_at("03T01:00") == ""
+  var desk = Desk {}
+  desk.queue("a ford cars", count: 2, dates: (1, 4), hours: "22:00-02:00", options: "days=fri")
+  expect desk.call("b1", "01T23:59") == ""
+  expect desk.call("b2", "02T01:00", 30) == "a/1"
+  expect desk.call("b3", "02T23:59") == ""
+  expect desk.call("b4", "03T01:00", 30) == ""
 
-  desk.now = new_york_time("04T12:00")
+  desk.set_time("04T12:00")
   expect desk.send("CONTRACT a") == "OK waiting=1 sent=0 held=1 aired=0 unplaced=0 canceled=0"
   expect desk.send("UNPLACED") == "OK 0"
-  desk.now = new_york_time("05T00:00")
+  desk.set_time("05T00:00")
   expect desk.send("UNPLACED") == "OK 1\na/2 ford 2035-03-04 0"
 }
 
 test "a make-good waits for a permitted day" {
-  var desk = in_new_york()
-  expect desk.send("QUEUE a ford cars 30 1 2035-03-05 2035-03-12 00:00-24:00 0s days=mon") == "OK"
-  expect desk.call_at("05T23:00") == "a/1"
-  expect desk.send("REPORT 05t2300 a/1 0") == "OK missed"
-  for start in ["06T00:00", "11T23:59"] { expect desk.call_at(start) == "" }
-  expect desk.call_at("12T00:00") == "a/1"
+  var desk = Desk {}
+  desk.queue("a ford cars", dates: (5, 12), options: "days=mon")
+  expect desk.call("b1", "05T23:00", 30) == "a/1"
+  expect desk.send("REPORT b1 a/1 0") == "OK missed"
+  expect desk.call("b2", "06T00:00", 30) == ""
+  expect desk.call("b3", "11T23:59", 30) == ""
+  expect desk.call("b4", "12T00:00", 30) == "a/1"
 }
 
 test "a clipped attempt counts toward the daily limit, and a missed one doesn't" {
-  var desk = in_new_york()
-  expect desk.send("QUEUE a ford cars 30 3 2035-03-05 2035-03-07 00:00-24:00 0s daily=1") == "OK"
-  expect desk.call_at("05T10:00") == "a/1"
-  expect desk.call_at("05T11:00") == ""
-  expect desk.send("REPORT 05t1000 a/1 0") == "OK missed"
-  expect desk.call_at("05T12:00") == "a/1"
-  desk.now = new_york_time("05T12:01")
-  expect desk.send("REPORT 05t1200 a/1 10") == "OK clipped"
-  expect desk.call_at("05T21:00") == ""
-  expect desk.call_at("06T10:00") == "a/1"
+  var desk = Desk {}
+  desk.queue("a ford cars", count: 3, dates: (5, 7), options: "daily=1")
+  expect desk.call("b1", "05T10:00", 30) == "a/1"
+  expect desk.call("b2", "05T11:00", 30) == ""
+  expect desk.send("REPORT b1 a/1 0") == "OK missed"
+  expect desk.call("b3", "05T12:00", 30) == "a/1"
+  desk.set_time("05T12:01")
+  expect desk.send("REPORT b3 a/1 10") == "OK clipped"
+  expect desk.call("b4", "05T21:00", 30) == ""
+  expect desk.call("b5", "06T10:00", 30) == "a/1"
 }
 
 test "held and aired attempts count toward the daily limit, and each of a spot's counts once" {
-  var desk = in_new_york()
-  expect desk.send("QUEUE a ford cars 30 6 2035-03-05 2035-03-07 00:00-24:00 0s daily=4") == "OK"
+  var desk = Desk {}
+  desk.queue("a ford cars", count: 6, dates: (5, 7), options: "daily=4")
   for (hour, seconds) in [(10, 10), (11, 30)] {
-    expect desk.call_at("05T{hour}:00") == "a/1"
-    desk.now = new_york_time("05T{hour}:01")
-    expect desk.send("REPORT 05t{hour}00 a/1 {seconds}").starts_with("OK")
+    expect desk.call("b{hour}", "05T{hour}:00", 30) == "a/1"
+    desk.set_time("05T{hour}:01")
+    expect desk.send("REPORT b{hour} a/1 {seconds}").starts_with("OK")
   }
 
-  expect desk.call_at("05T12:00") == "a/2"
-  desk.now = new_york_time("05T13:00")
-  expect desk.call_at("05T14:00") == "a/3"
-  expect desk.call_at("05T15:00") == ""
+  expect desk.call("b12", "05T12:00", 30) == "a/2"
+  desk.set_time("05T13:00")
+  expect desk.call("b14", "05T14:00", 30) == "a/3"
+  expect desk.call("b15", "05T15:00", 30) == ""
   expect desk.send("CONTRACT a") == "OK waiting=3 sent=1 held=1 aired=1 unplaced=0 canceled=0"
 }
 
 test "an attempt counts on the day that its break starts, whatever the order of calls" {
-  var desk = in_new_york()
-  expect desk.send("QUEUE a ford cars 30 4 2035-03-05 2035-03-09 00:00-24:00 0s daily=1") == "OK"
-  expect desk.call_at("07T00:00") == "a/1"
-  expect desk.call_at("05T23:59", 120) == "a/2"
-  expect desk.call_at("05T00:00") == ""
-  expect desk.call_at("06T12:00") == "a/3"
-  expect desk.call_at("07T23:59") == ""
+  var desk = Desk {}
+  desk.queue("a ford cars", count: 4, dates: mon_to_fri, options: "daily=1")
+  expect desk.call("b1", "07T00:00", 30) == "a/1"
+  expect desk.call("b2", "05T23:59") == "a/2"
+  expect desk.call("b3", "05T00:00", 30) == ""
+  expect desk.call("b4", "06T12:00", 30) == "a/3"
+  expect desk.call("b5", "07T23:59", 30) == ""
 }
 
 test "the daily limit follows a day of 23 hours, and one of 25" {
-  var desk = in_new_york()
+  var desk = Desk {}
   expect desk.send("QUEUE a ford cars 30 3 2035-03-05 2035-12-31 00:00-24:00 0s daily=1") == "OK"
   (first, last, next) = each(
     ("03-11T00:00:00-05:00", "03-11T23:59:00-04:00", "03-12T00:00:00-04:00"),
@@ -288,148 +279,146 @@ test "the daily limit holds on the last date that can be written" {
 }
 
 test "a make-good that isn't due yet waits, and doesn't hold up one that is" {
-  var desk = in_new_york()
-  expect desk.send("QUEUE a ford cars 30 2 2035-03-05 2035-03-06 00:00-24:00 0s pace=even") == "OK"
-  expect desk.call_at("06T12:00") == "a/1"
-  expect desk.call_at("06T10:00") == "a/2"
-  for line in ["REPORT 06t1200 a/1 0", "REPORT 06t1000 a/2 0"] {
-    expect desk.send(line) == "OK missed"
-  }
+  var desk = Desk {}
+  desk.queue("a ford cars", count: 2, dates: (5, 6), options: "pace=even")
+  expect desk.call("b1", "06T12:00", 30) == "a/1"
+  expect desk.call("b2", "06T10:00", 30) == "a/2"
+  for line in ["REPORT b1 a/1 0", "REPORT b2 a/2 0"] { expect desk.send(line) == "OK missed" }
 
-  expect desk.call_at("05T10:00") == "a/1"
-  expect desk.call_at("05T11:00") == ""
-  expect desk.call_at("06T14:00") == "a/2"
+  expect desk.call("b3", "05T10:00", 30) == "a/1"
+  expect desk.call("b4", "05T11:00", 30) == ""
+  expect desk.call("b5", "06T14:00", 30) == "a/2"
 }
 
 test "a paced spot goes by the day that its break starts, and catches up within the daily limit" {
-  var desk = in_new_york()
-  expect desk.send("QUEUE a ford cars 30 5 2035-03-05 2035-03-09 00:00-24:00 0s pace=even daily=2")
-    == "OK"
-  expect desk.call_at("05T10:00") == "a/1"
-  expect desk.call_at("05T23:59", 120) == ""
-  for (start, list) in [("09T10:00", "a/2"), ("09T11:00", "a/3"), ("09T12:00", "")] {
-    expect desk.call_at(start) == list
-  }
+  var desk = Desk {}
+  desk.queue("a ford cars", count: 5, dates: mon_to_fri, options: "pace=even daily=2")
+  expect desk.call("b1", "05T10:00", 30) == "a/1"
+  expect desk.call("b2", "05T23:59") == ""
+  expect desk.call("b3", "09T10:00", 30) == "a/2"
+  expect desk.call("b4", "09T11:00", 30) == "a/3"
+  expect desk.call("b5", "09T12:00", 30) == ""
 
-  desk.now = new_york_time("09T23:59")
+  desk.set_time("09T23:59")
   expect desk.send("CONTRACT a") == "OK waiting=2 sent=0 held=3 aired=0 unplaced=0 canceled=0"
-  desk.now = new_york_time("10T00:00")
+  desk.set_time("10T00:00")
   expect desk.send("UNPLACED") == "OK 2\na/4 ford 2035-03-09 0\na/5 ford 2035-03-09 0"
 }
 
 // ## Moves
 
-// The break "07t1200", on a Wednesday, has the first of ford's two spots, on these terms, and
-// coke's.
-fn with_ford_on_wednesday(terms: Str) -> Desk {
-  var desk = in_new_york()
-  expect desk.send("QUEUE coke coke soda 30 1 2035-03-01 2035-03-31 00:00-24:00 0s") == "OK"
-  expect desk.send("QUEUE ford ford cars 30 2 2035-03-07 2035-03-09 {terms}") == "OK"
-  expect desk.call_at("07T12:00", 60) == "ford/1 coke/1"
+const list_x = "OK 2\nford/1 30 ford cars\ncoke/1 30 coke soda"
+
+// The break x, at noon on Wednesday, has the first of ford's two spots, on these terms, and coke's.
+fn with_ford_on_wednesday(
+  hours: Str = "00:00-24:00",
+  spacing: Str = "0s",
+  options: Str = "",
+) -> Desk {
+  var desk = Desk {}
+  desk.queue("coke coke soda", dates: (1, 31))
+  desk.queue("ford ford cars", 2, (7, 9), hours, spacing, options)
+  expect desk.call("x", "07T12:00", 60) == "ford/1 coke/1"
   desk
 }
 
-// Returns "OK" or the refusal.
-fn Desk.move(edit self, name: Str, start: Str, delay: Duration = 0s) -> Text {
-  reply = @send("MOVE {name} {new_york_time(start) + delay}")
-  if reply.starts_with("OK") { "OK" } else { reply }
-}
-
 test "a move keeps the whole break within each contract's dates, weekdays and hours" {
-  (terms, edge, step, term) = each(
-    ("00:00-24:00 0s", "07T00:00", -1s, "days"),
-    ("00:00-24:00 0s", "09T23:59", 1s, "days"),
-    ("00:00-24:00 0s days=wed,fri", "07T23:59", 1s, "days"),
-    ("00:00-24:00 0s days=wed,fri", "09T00:00", -1s, "days"),
-    ("09:00-13:00 0s", "07T09:00", -1s, "hours"),
-    ("09:00-13:00 0s", "07T12:59", 1s, "hours"),
+  (hours, options, inside, outside, term) = each(
+    ("00:00-24:00", "", "07T00:00", "06T23:59:59", "days"),
+    ("00:00-24:00", "", "09T23:59", "09T23:59:01", "days"),
+    ("00:00-24:00", "days=wed,fri", "07T23:59", "07T23:59:01", "days"),
+    ("00:00-24:00", "days=wed,fri", "09T00:00", "08T23:59:59", "days"),
+    ("09:00-13:00", "", "07T09:00", "07T08:59:59", "hours"),
+    ("09:00-13:00", "", "07T12:59", "07T12:59:01", "hours"),
   )
-  var desk = with_ford_on_wednesday(terms)
+  var desk = with_ford_on_wednesday(hours, options: options)
   if each(false, true) { expect desk.send("CANCEL ford") == "OK" }
-  expect desk.move("07t1200", edge, step) == "ERR outside_terms ford/1 {term}"
-  expect desk.move("07t1200", edge) == "OK"
+  expect desk.move("x", outside) == "ERR outside_terms ford/1 {term}"
+  expect desk.move("x", inside) == list_x
 }
 
 test "a move keeps a contract's spacing from its other attempts, and not from its own old time" {
-  var desk = with_ford_on_wednesday("00:00-24:00 1h")
-  expect desk.call_at("07T14:00", 60) == "ford/2"
-  (edge, step) = each(("07T12:59", 1s), ("07T15:01", -1s))
-  expect desk.move("07t1200", edge, step) == "ERR outside_terms ford/1 spacing"
-  expect desk.move("07t1200", edge) == "OK"
+  var desk = with_ford_on_wednesday(spacing: "1h")
+  expect desk.call("b1", "07T14:00", 60) == "ford/2"
+  (inside, outside) = each(("07T12:59", "07T12:59:01"), ("07T15:01", "07T15:00:59"))
+  expect desk.move("x", outside) == "ERR outside_terms ford/1 spacing"
+  expect desk.move("x", inside) == list_x
 }
 
 test "a make-good can't move too close to its clipped attempt, but can to a missed one" {
-  var desk = with_ford_on_wednesday("00:00-24:00 1h")
-  desk.now = new_york_time("07T12:01")
-  (seconds, reply) = each((10, "ERR outside_terms ford/1 spacing"), (0, "OK"))
-  expect desk.send("REPORT 07t1200 ford/1 {seconds}").starts_with("OK")
-  expect desk.call_at("07T14:00") == "ford/1"
-  expect desk.move("07t1400", "07T12:30") == reply
+  var desk = with_ford_on_wednesday(spacing: "1h")
+  desk.set_time("07T12:01")
+  (seconds, reply) =
+    each((10, "ERR outside_terms ford/1 spacing"), (0, "OK 1\nford/1 30 ford cars"))
+  expect desk.send("REPORT x ford/1 {seconds}").starts_with("OK")
+  expect desk.call("b1", "07T14:00", 30) == "ford/1"
+  expect desk.move("b1", "07T12:30") == reply
 }
 
 test "a break can move within a full day, but not into one, and its attempt counts where it goes" {
-  var desk = with_ford_on_wednesday("00:00-24:00 0s daily=1")
-  expect desk.move("07t1200", "07T12:10") == "OK"
-  expect desk.move("07t1200", "08T12:00") == "OK"
-  expect desk.call_at("08T15:00") == ""
-  expect desk.call_at("07T15:00") == "ford/2"
-  expect desk.move("07t1200", "07T23:59", 59s) == "ERR outside_terms ford/1 daily"
-  expect desk.move("07t1200", "08T00:00") == "OK"
+  var desk = with_ford_on_wednesday(options: "daily=1")
+  expect desk.move("x", "07T12:10") == list_x
+  expect desk.move("x", "08T12:00") == list_x
+  expect desk.call("b1", "08T15:00", 30) == ""
+  expect desk.call("b2", "07T15:00", 30) == "ford/2"
+  expect desk.move("x", "07T23:59:59") == "ERR outside_terms ford/1 daily"
+  expect desk.move("x", "08T00:00") == list_x
 }
 
 test "a paced spot can't move to before its due day" {
-  var desk = with_ford_on_wednesday("00:00-24:00 0s pace=even")
-  expect desk.call_at("08T12:00") == "ford/2"
-  expect desk.move("08t1200", "08T00:00", -1s) == "ERR outside_terms ford/2 pace"
-  expect desk.move("08t1200", "08T00:00") == "OK"
+  var desk = with_ford_on_wednesday(options: "pace=even")
+  expect desk.call("b1", "08T12:00", 30) == "ford/2"
+  expect desk.move("b1", "07T23:59:59") == "ERR outside_terms ford/2 pace"
+  expect desk.move("b1", "08T00:00") == "OK 1\nford/2 30 ford cars"
 }
 
 test "a contract's terms are checked last, and a list that can't move can be taken back" {
-  var desk = with_ford_on_wednesday("09:00-13:00 0s")
-  desk.now = new_york_time("07T11:00")
-  expect desk.send("QUEUE visa visa cards 30 1 2035-03-07 2035-03-07 14:00-15:00 0s") == "OK"
-  expect desk.call_at("07T14:00") == "visa/1"
-  expect desk.move("07t1200", "07T08:00") == "ERR started"
-  expect desk.move("07t1200", "07T14:00") == "ERR overlap"
-  expect desk.move("07t1200", "07T13:05") == "ERR outside_terms ford/1 hours"
+  var desk = with_ford_on_wednesday(hours: "09:00-13:00")
+  desk.set_time("07T11:00")
+  desk.queue("visa visa cards", dates: (7, 7), hours: "14:00-15:00")
+  expect desk.call("b1", "07T14:00", 30) == "visa/1"
+  expect desk.move("x", "07T08:00") == "ERR started"
+  expect desk.move("x", "07T14:00") == "ERR overlap"
+  expect desk.move("x", "07T13:05") == "ERR outside_terms ford/1 hours"
 
-  for spot in ["ford/1", "coke/1"] { expect desk.send("REPORT 07t1200 {spot} 0") == "OK missed" }
-  expect desk.call_at("07T13:05", 60) == "coke/1"
+  for spot in ["ford/1", "coke/1"] { expect desk.send("REPORT x {spot} 0") == "OK missed" }
+  expect desk.call("b2", "07T13:05", 60) == "coke/1"
 }
 
 test "a refused move names the term that's in the way, and the later break can move first" {
-  var desk = in_new_york()
-  expect desk.send("QUEUE a ford cars 30 2 2035-03-05 2035-03-09 18:00-23:00 15m") == "OK"
-  expect desk.call_at("05T20:00") == "a/1"
-  expect desk.call_at("05T20:20") == "a/2"
+  var desk = Desk {}
+  desk.queue("a ford cars", count: 2, dates: mon_to_fri, hours: "18:00-23:00", spacing: "15m")
+  expect desk.call("b1", "05T20:00", 30) == "a/1"
+  expect desk.call("b2", "05T20:20", 30) == "a/2"
   for (start, term) in [("05T20:10", "spacing"), ("05T23:05", "hours"), ("10T12:00", "days")] {
-    expect desk.move("05t2000", start) == "ERR outside_terms a/1 {term}"
+    expect desk.move("b1", start) == "ERR outside_terms a/1 {term}"
   }
 
-  expect desk.move("05t2020", "05T20:30") == "OK"
-  expect desk.move("05t2000", "05T20:10") == "OK"
+  expect desk.move("b2", "05T20:30") == "OK 1\na/2 30 ford cars"
+  expect desk.move("b1", "05T20:10") == "OK 1\na/1 30 ford cars"
 }
 
 test "a refused move names the first spot that's outside its terms, even if it's canceled" {
-  var desk = in_new_york()
-  expect desk.send("QUEUE a ford cars 30 5 2035-03-05 2035-03-09 00:00-24:00 0s pace=even") == "OK"
-  expect desk.send("QUEUE b coke soda 30 5 2035-03-05 2035-03-09 00:00-24:00 0s daily=1") == "OK"
-  expect desk.call_at("05T20:00", 60) == "a/1 b/1"
-  expect desk.call_at("06T20:00", 60) == "a/2 b/2"
-  expect desk.move("06t2000", "05T21:00") == "ERR outside_terms a/2 pace"
-  expect desk.move("05t2000", "06T21:00") == "ERR outside_terms b/1 daily"
+  var desk = Desk {}
+  desk.queue("a ford cars", count: 5, dates: mon_to_fri, options: "pace=even")
+  desk.queue("b coke soda", count: 5, dates: mon_to_fri, options: "daily=1")
+  expect desk.call("b1", "05T20:00", 60) == "a/1 b/1"
+  expect desk.call("b2", "06T20:00", 60) == "a/2 b/2"
+  expect desk.move("b2", "05T21:00") == "ERR outside_terms a/2 pace"
+  expect desk.move("b1", "06T21:00") == "ERR outside_terms b/1 daily"
   expect desk.send("CANCEL b") == "OK"
-  expect desk.move("05t2000", "06T21:00") == "ERR outside_terms b/1 daily"
+  expect desk.move("b1", "06T21:00") == "ERR outside_terms b/1 daily"
 }
 
 test "of several terms that a spot would break, the first is named" {
-  var desk = with_ford_on_wednesday("09:00-12:30 1h daily=1 pace=even")
-  expect desk.call_at("08T12:00") == "ford/2"
+  var desk =
+    with_ford_on_wednesday(hours: "09:00-12:30", spacing: "1h", options: "daily=1 pace=even")
+  expect desk.call("b1", "08T12:00", 30) == "ford/2"
   (start, term) = each(
     ("06T12:45", "days"),
     ("07T12:45", "hours"),
     ("07T12:15", "spacing"),
     ("07T10:00", "daily"),
   )
-  expect desk.move("08t1200", start) == "ERR outside_terms ford/2 {term}"
+  expect desk.move("b1", start) == "ERR outside_terms ford/2 {term}"
 }

@@ -1,5 +1,5 @@
 // These tests break each rule in `State.rules` on purpose, which the commands never do.
-import ./desk { Desk, moment }
+import ./desk { Desk, march, moment }
 import ./spots { AiredSeconds, Outcome }
 
 const ford = SpotId { contract: "ford", number: 1 }
@@ -77,7 +77,7 @@ test "a held spot's attempt can't be moved to another break or time" {
 
 const send_rule = "a spot is only sent in a new list, and only if it's owed"
 const list_rule = "each spot in a new list is recorded as sent"
-const later_span = Span { start: moment("2027-03-01T14:00:00Z"), length: 60 }
+const later_span = Span { start: moment(march("01T14:00")), length: 60 }
 
 fn send_ford(edit state: State) {
   _ = state.spots.update(ford, spot => spot.send("b", later_span))
@@ -153,7 +153,7 @@ test "no change can send a spot that's been clipped three times or more" {
 
 test "no change can take back just the spot between two rivals" {
   var desk = Desk {}
-  for name in ["ford", "fiat"] { desk.queue(name, category: "cars") }
+  for name in ["ford", "fiat"] { desk.queue("{name} {name} cars") }
   desk.queue("coke")
   expect desk.call("a", "01T12:00") == "ford/1 coke/1 fiat/1"
 
@@ -268,8 +268,8 @@ test "a break can't be moved from the past, or into it" {
 
 test "a break can't go back to a start, and the record of those that it has left is exact" {
   var desk = desk_before_break()
-  expect desk.send("MOVE empty 2027-03-01T13:30:00Z") == "OK 0"
-  first = Span { ..moved_span, start: moment("2027-03-01T13:00:00Z") }
+  expect desk.move("empty", "01T13:30") == "OK 0"
+  first = Span { ..moved_span, start: moment(march("01T13:00")) }
   leave_rule = "a break leaves a start for good"
   expect desk.broken_rule(state => move_list(edit state, "empty", first)) == leave_rule
   expect desk.broken_rule(state => {
