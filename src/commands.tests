@@ -270,6 +270,30 @@ test "a canceled contract gets no more breaks, and isn't owed any" {
   expect desk.send("CONTRACT ford") == "OK waiting=0 sent=0 held=0 aired=0 unplaced=0 canceled=1"
 }
 
+test "a spot that's been clipped three times takes a new contract, and not a repeated one" {
+  var desk = Desk {}
+  desk.set_time("05T09:00")
+  desk.queue("f ford cars", dates: mon_to_fri)
+  for hour in 10..=12 {
+    expect desk.call("b{hour}", "05T{hour}:00", 30) == "f/1"
+    desk.set_time("05T{hour}:01")
+    expect desk.send("REPORT b{hour} f/1 29") == "OK clipped"
+  }
+
+  desk.queue("f ford cars", dates: mon_to_fri)
+  expect desk.call("b13", "05T13:00", 30) == ""
+
+  expect desk.send("CANCEL f") == "OK"
+  desk.queue("g ford cars", dates: mon_to_fri, length: 29)
+  expect desk.call("b14", "05T14:00", 30) == "g/1"
+  desk.set_time("05T14:01")
+  expect desk.send("REPORT b14 g/1 29") == "OK aired"
+  expect desk.send("BEHIND") == "OK 0"
+  expect desk.send("CONTRACT f") == "OK waiting=0 sent=0 held=0 aired=0 unplaced=0 canceled=1"
+  desk.set_time("10T00:00")
+  expect desk.send("UNPLACED") == "OK 0"
+}
+
 test "a canceled contract can't be queued again" {
   var desk = Desk {}
   for line in [trucks, "CANCEL trucks"] { expect desk.send(line) == "OK" }

@@ -96,6 +96,19 @@ test "a contract is behind while it has make-goods waiting or spots overdue" {
   expect desk.send("BEHIND") == "OK 0"
 }
 
+test "a contract that's queued late starts out behind, and what can't air ends up unplaced" {
+  var desk = Desk {}
+  desk.set_time("05T09:00")
+  desk.queue("a ford cars", count: 5, dates: (1, 5), options: "daily=1")
+  expect desk.send("BEHIND") == "OK 1\na ford 2035-03-05 0 4"
+  expect desk.call("b1", "05T10:00", 30) == "a/1"
+  expect desk.call("b2", "05T11:00", 30) == ""
+  expect desk.send("BEHIND") == "OK 1\na ford 2035-03-05 0 3"
+
+  desk.set_time("06T00:00")
+  expect desk.send("CONTRACT a") == "OK waiting=0 sent=0 held=1 aired=0 unplaced=4 canceled=0"
+}
+
 test "contracts that are behind come in pages, after any contract's place" {
   var desk = Desk {}
   desk.queue("ended", dates: (1, 1))

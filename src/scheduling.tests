@@ -1,4 +1,4 @@
-import ./desk { Desk, break_line, mon_to_fri }
+import ./desk { Desk, break_line, mon_to_fri, queue_line }
 
 test "a contract's spots go out in order, one to a break, until none is left" {
   var desk = Desk {}
@@ -39,6 +39,18 @@ test "the order of queuing outlasts a cancellation" {
   expect desk.call("a", "01T12:00") == "visa/1 coke/1"
 }
 
+test "a rival that a list has no place for also stays out of a close break" {
+  var desk = Desk {}
+  desk.set_time("05T09:00")
+  for product in ["f ford cars", "c coke soda", "g ford cars", "v fiat cars"] {
+    desk.queue(product, dates: mon_to_fri)
+  }
+
+  expect desk.call("b1", "05T20:00", 180) == "f/1 c/1 g/1"
+  expect desk.call("b2", "05T20:03:29", 30) == ""
+  expect desk.call("b3", "05T20:03:30", 30) == "v/1"
+}
+
 test "a break has at most 100 spots" {
   var desk = Desk {}
   for i in 1..=101 { desk.queue("c{i}") }
@@ -70,6 +82,20 @@ test "a spacing is kept to the second" {
   expect desk.call("a", "01T12:00", 60) == "ford/1"
   expect desk.send(break_line("b", "01T13:02:29", 30)) == "OK 0"
   expect desk.send(break_line("c", "01T13:02:30", 30)) == "OK 1\nford/2 30 ford ford"
+}
+
+test "a spacing is the same however it's written, and only binds its own contract" {
+  var desk = Desk {}
+  desk.set_time("05T09:00")
+  for (spacing, reply) in [("1h", "OK"), ("60m", "OK"), ("61m", "ERR exists")] {
+    expect desk.send(queue_line("a ford cars", count: 2, dates: mon_to_fri, spacing: spacing))
+      == reply
+  }
+
+  desk.queue("b ford cars", count: 2, dates: mon_to_fri, spacing: "1h")
+  expect desk.call("b1", "05T20:00", 30) == "a/1"
+  expect desk.call("b2", "05T20:00:31", 30) == "b/1"
+  expect desk.call("b3", "05T20:30", 30) == ""
 }
 
 test "the latest time that can be written gets an answer in any zone" {
@@ -258,6 +284,15 @@ test "an attempt counts on the day that its break starts, whatever the order of 
   expect desk.call("b5", "07T23:59", 30) == ""
 }
 
+test "hours that run past midnight have a daily limit on each side of it" {
+  var desk = Desk {}
+  desk.set_time("05T09:00")
+  desk.queue("a ford cars", count: 2, dates: mon_to_fri, hours: "22:00-02:00", options: "daily=1")
+  expect desk.call("b1", "05T23:50", 30) == "a/1"
+  expect desk.call("b2", "05T23:55", 30) == ""
+  expect desk.call("b3", "06T00:10", 30) == "a/2"
+}
+
 test "the daily limit follows a day of 23 hours, and one of 25" {
   var desk = Desk {}
   expect desk.send("QUEUE a ford cars 30 3 2035-03-05 2035-12-31 00:00-24:00 0s daily=1") == "OK"
@@ -370,6 +405,18 @@ test "a paced spot can't move to before its due day" {
   expect desk.call("b1", "08T12:00", 30) == "ford/2"
   expect desk.move("b1", "07T23:59:59") == "ERR outside_terms ford/2 pace"
   expect desk.move("b1", "08T00:00") == "OK 1\nford/2 30 ford cars"
+}
+
+test "a break can move between the two hours that read alike when the clocks go back" {
+  var desk = Desk {}
+  desk.set_time("05T09:00")
+  list = "OK 1\na/1 30 ford cars"
+  expect desk.send("QUEUE a ford cars 30 1 2035-11-04 2035-11-04 01:00-02:00 0s") == "OK"
+  expect desk.send("BREAK x 2035-11-04T01:30:00-04:00 30") == list
+  expect desk.send("MOVE x 2035-11-04T01:30:00-05:00") == list
+  expect desk.send("SPOT a/1") == "OK 1\nx 2035-11-04T01:30:00-05:00 sent"
+  expect desk.send("MOVE x 2035-11-04T05:30:00Z") == "ERR superseded"
+  expect desk.send("MOVE x 2035-11-04T07:00:00Z") == "ERR outside_terms a/1 hours"
 }
 
 test "a contract's terms are checked last, and a list that can't move can be taken back" {
