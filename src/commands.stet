@@ -7,7 +7,7 @@ import ./names { Name, SpotId }
 import ./protocol { Airing, Command }
 import ./refusal { Refusal }
 import ./scheduling
-import ./spots { Outcome, Placement, Spot, Witness }
+import ./spots { Outcome, Attempt, Spot, Witness }
 import ./state { Break, Contract, SpotTable, State, brings_rivals_together }
 
 // Filling a break looks at every contract whose campaign hasn't ended.
@@ -60,7 +60,7 @@ pub fn run(edit state: State, command: Command, caller: Str, now: Moment) -> Tex
 }
 
 spec fn is_unreported(spot: Spot) -> Bool {
-  spot.placements.last() is some(latest) and latest.outcome is none
+  spot.attempts.last() is some(latest) and latest.outcome is none
 }
 
 fn list_reply(lineup: Lineup) -> Text {
@@ -119,7 +119,7 @@ spec fn are_added(
       before.row(id) is none
         and after.row(id) is some(spot)
         and spot.length == length
-        and spot.placements.is_empty()
+        and spot.attempts.is_empty()
     } else {
       identical(after.row(id), before.row(id))
     }
@@ -184,19 +184,19 @@ fn has_outcomes(state: State, name: Name, lineup: Lineup) -> Bool {
   claim if result {
     any entry in lineup.entries {
       state.spots.row(entry.spot) is some(spot)
-        and spot.placements.any(it => it.break_name == name and it.outcome is not none)
+        and spot.attempts.any(it => it.break_name == name and it.outcome is not none)
     }
   } else {
     every entry in lineup.entries { is_waiting_on(state, entry.spot, name) }
   }
 
-  lineup.entries.any(it => state.placement(name, it.spot).outcome is not none)
+  lineup.entries.any(it => state.attempt(name, it.spot).outcome is not none)
 }
 
 // The spot's latest attempt is in this break, and has no outcome.
 spec fn is_waiting_on(state: State, id: SpotId, break_name: Name) -> Bool {
   spot = state.spots.row(id) else return false
-  spot.placements.last() is some(latest)
+  spot.attempts.last() is some(latest)
     and latest.break_name == break_name
     and latest.outcome is none
 }
@@ -227,7 +227,7 @@ spec fn are_sent(
         and after.row(id) is some(spot)
         and was.needs_a_break()
         and spot.length == was.length
-        and spot.placements == was.placements + [Placement { break_name: name, span }]
+        and spot.attempts == was.attempts + [Attempt { break_name: name, span }]
     } else {
       identical(after.row(id), before.row(id))
     }
@@ -257,8 +257,7 @@ fn move_break(edit state: State, name: Name, start: Moment, now: Moment) -> Line
   claim if succeeds and (old state).breaks.row(name) is some(was) and was.span.start != start {
     every entry in result.entries {
       state.spots.row(entry.spot) is some(spot)
-        and spot.placements.last()
-          == Placement { break_name: name, span: Span { ..was.span, start } }
+        and spot.attempts.last() == Attempt { break_name: name, span: Span { ..was.span, start } }
     }
   }
 
@@ -325,7 +324,7 @@ spec fn are_moved(
     if entries.any(it => it.spot == id) {
       before.row(id) is some(was)
         and after.row(id) is some(spot)
-        and was.placements.last() is some(latest)
+        and was.attempts.last() is some(latest)
         and latest.span.start >= now
         and spot.is_moved(was, span)
     } else {

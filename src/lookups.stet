@@ -81,7 +81,7 @@ pub fn first_missed(state: State, contract: Name, last: Int) -> SpotId? {
 // and hasn't been clipped three times.
 pub spec fn awaits_make_good(state: State, id: SpotId) -> Bool {
   spot = state.spots.row(id) else return false
-  latest = spot.placements.last() else return false
+  latest = spot.attempts.last() else return false
   latest.outcome is some(outcome) and outcome.seconds < spot.length and spot.times_clipped() < 3
 }
 
@@ -100,7 +100,7 @@ pub fn first_unsent(state: State, contract: Name, last: Int) -> SpotId? {
 }
 
 pub spec fn is_unsent(state: State, id: SpotId) -> Bool {
-  state.spots.row(id) is some(spot) and spot.placements.is_empty()
+  state.spots.row(id) is some(spot) and spot.attempts.is_empty()
 }
 
 // The contract's spots that have aired, or may yet, in a break that starts within these times.
@@ -113,9 +113,9 @@ pub fn spots_on_air(
   claim every id: SpotId, i: Size {
     if id.contract == contract
         and state.spots.row(id) is some(spot)
-        and spot.placements.get(i) is some(placement)
-        and placement.may_have_aired()
-        and first <= placement.span.start <= last {
+        and spot.attempts.get(i) is some(attempt)
+        and attempt.may_have_aired()
+        and first <= attempt.span.start <= last {
       result.has((id, spot))
     }
   }
@@ -136,9 +136,9 @@ pub fn spots_on_air(
   prove every id: SpotId, i: Size {
     if id.contract == contract
         and state.spots.row(id) is some(spot)
-        and spot.placements.get(i) is some(placement)
-        and placement.may_have_aired()
-        and first <= placement.span.start <= last {
+        and spot.attempts.get(i) is some(attempt)
+        and attempt.may_have_aired()
+        and first <= attempt.span.start <= last {
       rows.map(row => row.0).has(id)
     }
   }
@@ -147,35 +147,34 @@ pub fn spots_on_air(
   rows.filter(row => row.0.contract == contract)
 }
 
-// A spot, and a position in its placements.
-pub data Attempt { spot: SpotId, index: Size }
+// A spot, and a position in its attempts.
+pub data AttemptId { spot: SpotId, index: Size }
 
 // The contract's attempts that count toward this day's limit, apart from any in a moving break.
-pub fn attempts_on(state: State, contract: Name, day: Day, moving: Name?) -> Set<Attempt> {
-  claim every attempt: Attempt {
-    result.has(attempt)
-      == (attempt.spot.contract == contract and counts_on(state, attempt, day, moving))
+pub fn attempts_on(state: State, contract: Name, day: Day, moving: Name?) -> Set<AttemptId> {
+  claim every id: AttemptId {
+    result.has(id) == (id.spot.contract == contract and counts_on(state, id, day, moving))
   }
 
   rows = spots_on_air(state, contract, day.start, day.end)
 
   // A spot is found once for each of its attempts, so a list would have some of them twice.
-  var attempts = Set<Attempt>()
+  var attempts = Set<AttemptId>()
   for done, (id, spot) in rows {
-    invariant every it: Attempt {
+    invariant every it: AttemptId {
       attempts.has(it)
         == (rows[..done].any(row => row.0 == it.spot) and counts_on(state, it, day, moving))
     }
 
-    for index, placement in spot.placements {
-      invariant every it: Attempt {
+    for index, attempt in spot.attempts {
+      invariant every it: AttemptId {
         attempts.has(it)
           == ((rows[..done].any(row => row.0 == it.spot) or (it.spot == id and it.index < index))
             and counts_on(state, it, day, moving))
       }
 
-      if placement.counts_against(moving) and day.start <= placement.span.start < day.end {
-        attempts.add(Attempt { spot: id, index })
+      if attempt.counts_against(moving) and day.start <= attempt.span.start < day.end {
+        attempts.add(AttemptId { spot: id, index })
       }
     }
   }
@@ -185,11 +184,11 @@ pub fn attempts_on(state: State, contract: Name, day: Day, moving: Name?) -> Set
 
 // The attempt's break starts on this day and isn't moving, and it isn't known to have been wholly
 // missed.
-pub spec fn counts_on(state: State, attempt: Attempt, day: Day, moving: Name?) -> Bool {
-  placement = state.spots.row(attempt.spot)?.placements.get(attempt.index) else return false
-  placement.break_name != moving
-    and placement.outcome?.seconds != 0
-    and day.start <= placement.span.start < day.end
+pub spec fn counts_on(state: State, id: AttemptId, day: Day, moving: Name?) -> Bool {
+  attempt = state.spots.row(id.spot)?.attempts.get(id.index) else return false
+  attempt.break_name != moving
+    and attempt.outcome?.seconds != 0
+    and day.start <= attempt.span.start < day.end
 }
 
 pub fn breaks_starting(state: State, first: Moment, last: Moment) -> List<(Name, Break)> {

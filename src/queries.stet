@@ -28,7 +28,7 @@ fn held(state: State, after: SpotId?, now: Moment) -> List<Text> {
   for row in state.spots.all_by(it => it.unreported).after(after) {
     spot = row.value()
     if not spot.is_held(now) { continue }
-    latest = spot.placements.last() else panic("a held spot has been sent")
+    latest = spot.attempts.last() else panic("a held spot has been sent")
     lines.push("{row.key()} {latest.break_name} {local_time(channel_zone, latest.span.start)}")
     if lines.size == page_size { break }
   }
@@ -50,7 +50,7 @@ fn unplaced(state: State, after: SpotId?, now: Moment) -> List<Text> {
     terms = contract.value().terms
     cursor = if after?.contract == name { after } else { none }
     for row in state.spots.all_with_key(it => it.needs_a_break, name).after(cursor) {
-      attempts = row.value().placements.size
+      attempts = row.value().attempts.size
       lines.push("{row.key()} {terms.advertiser} {terms.campaign.last_day} {attempts}")
       if lines.size == page_size { return lines }
     }
@@ -123,13 +123,13 @@ fn status(spot: Spot, without_a_break: Status, now: Moment) -> Status {
 fn history(state: State, id: SpotId, now: Moment) -> List<Text> {
   spot = state.spots.get(id) else fail Refusal.missing
   channel_zone = state.zone()
-  spot.placements.map(placement => {
-    fate = match placement.outcome {
+  spot.attempts.map(attempt => {
+    fate = match attempt.outcome {
       some(outcome) => describe(spot, outcome)
       none => if spot.is_held(now) { "held" } else { "sent" }
     }
 
-    "{placement.break_name} {local_time(channel_zone, placement.span.start)} {fate}"
+    "{attempt.break_name} {local_time(channel_zone, attempt.span.start)} {fate}"
   })
 }
 

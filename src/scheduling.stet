@@ -3,7 +3,7 @@
 import ./airtime { Day, LocalMinute, Span }
 import ./contracts { Terms }
 import ./lineups { Entry, Lineup }
-import ./lookups { Attempt, awaits_make_good, counts_on, is_open, is_unsent }
+import ./lookups { AttemptId, awaits_make_good, counts_on, is_open, is_unsent }
 import ./names { Name, SpotId, SpotNumber }
 import ./refusal { Breach, Term }
 import ./state { Break, State }
@@ -118,7 +118,7 @@ spec fn is_spaced(
 ) -> Bool {
   every id: SpotId {
     if id.contract == contract and state.spots.row(id) is some(spot) {
-      every other in spot.placements {
+      every other in spot.attempts {
         other.break_name == moving
           or other.outcome?.seconds == 0
           or span.start - other.span.end() >= spacing
@@ -130,7 +130,7 @@ spec fn is_spaced(
 
 // The contract has this many different attempts on the day, or more.
 spec fn has_attempts(state: State, contract: Name, day: Day, count: Int, moving: Name?) -> Bool {
-  any attempts: List<Attempt> {
+  any attempts: List<AttemptId> {
     attempts.size >= count and attempts.all_distinct(it => it) and every it in attempts {
       it.spot.contract == contract and counts_on(state, it, day, moving)
     }
@@ -240,7 +240,7 @@ fn keeps_spacing(state: State, contract: Name, terms: Terms, span: Span, moving:
   first = span.start - terms.spacing - longest_break
   last = span.end() + terms.spacing
   lookups.spots_on_air(state, contract, first, last).all(((_, spot)) => {
-    others = spot.placements.filter(it => it.counts_against(moving))
+    others = spot.attempts.filter(it => it.counts_against(moving))
     terms.keep_spacing(span, others.map(it => it.span))
   })
 }
@@ -250,7 +250,7 @@ fn is_day_full(state: State, contract: Name, day: Day, limit: Int, moving: Name?
 
   attempts = lookups.attempts_on(state, contract, day, moving)
   spec found = attempts.keys()
-  prove every others: List<Attempt> {
+  prove every others: List<AttemptId> {
     if others.all_distinct(it => it) and every it in others { found.has(it) } {
       others.size <= found.size
     }
@@ -291,9 +291,7 @@ fn close_entries(state: State, span: Span, moving: Name?) -> List<Entry> {
       }
     }
 
-    entries.append(
-      other.lineup.entries.filter(it => state.placement(name, it.spot).may_have_aired())
-    )
+    entries.append(other.lineup.entries.filter(it => state.attempt(name, it.spot).may_have_aired()))
   }
 
   entries
@@ -340,7 +338,7 @@ pub spec fn has_close_rival(state: State, span: Span, entry: Entry, moving: Name
 
 spec fn was_missed(state: State, break_name: Name, id: SpotId) -> Bool {
   spot = state.spots.row(id) else return false
-  spot.placements.first_where(it => it.break_name == break_name)?.outcome?.seconds == 0
+  spot.attempts.first_where(it => it.break_name == break_name)?.outcome?.seconds == 0
 }
 
 // The span is less than `gap` from a saved break, which lasts until its spots have left the air.
@@ -364,8 +362,8 @@ spec fn latest_end(state: State, name: Name, sent: Break, i: Int) -> Moment? {
 
   entries = sent.lineup.entries
   entry = try entries.get(i)
-  placement = try state.spots.row(entry.spot)?.placements.first_where(it => it.break_name == name)
-  outcome = placement.outcome else return sent.span.end()
+  attempt = try state.spots.row(entry.spot)?.attempts.first_where(it => it.break_name == name)
+  outcome = attempt.outcome else return sent.span.end()
   if outcome.seconds == 0 { return none }
   prove entries[..i].sum(it => it.length) + entry.length <= entries.sum(it => it.length)
   sent.span.start + 1s * (entries[..i].sum(it => it.length) + min(outcome.seconds, entry.length))
@@ -389,7 +387,7 @@ fn on_air_until(state: State, name: Name, sent: Break) -> Moment? {
     invariant cue == sent.span.start + 1s * sent.lineup.entries[..done].sum(it => it.length)
     invariant if end is some(last) { last <= cue and may_be_playing(state, name, sent, last) }
 
-    outcome = state.placement(name, entry.spot).outcome else return sent.span.end()
+    outcome = state.attempt(name, entry.spot).outcome else return sent.span.end()
     if outcome.seconds > entry.length { panic("a report of more than a spot's length is refused") }
     if outcome.seconds > 0 { end = cue + Duration.from_seconds(outcome.seconds) }
     cue += Duration.from_seconds(entry.length)

@@ -54,9 +54,9 @@ test "a repeated report doesn't settle the make-good" {
 test "moving a make-good leaves the earlier attempt as it was, and its report falls due later" {
   var spot = sent_at_noon()
   spot.settle("noon", report(10), noon)
-  clipped = copy spot.placements[0]
+  clipped = copy spot.attempts[0]
   spot.send("one", minute_from(noon + 1h))
   spot.move_to(minute_from(noon + 2h), noon)
-  expect spot.placements == [clipped, Placement { break_name: "one", span: minute_from(noon + 2h) }]
+  expect spot.attempts == [clipped, Attempt { break_name: "one", span: minute_from(noon + 2h) }]
   expect not spot.is_held(noon + 2h + 16m - 1s) and spot.is_held(noon + 2h + 16m)
 }

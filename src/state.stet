@@ -9,7 +9,7 @@ import ./contracts { Terms }
 import ./lineups { Entry, Lineup }
 import ./names { Name, SpotId }
 import ./scheduling
-import ./spots { Placement, Spot }
+import ./spots { Attempt, Spot }
 
 pub data Contract {
   terms: Terms,
@@ -33,7 +33,7 @@ pub data SpotIndexes {
   unreported: store.Index<SpotId>,
   missed_at: store.Index<(Name, Moment)>,  // the spots that need a make-good, and may have one
   clipped_too_often: store.Index<Name>,    // those that need one, and may not
-  on_air_at: store.Index<(Name, Moment)>,  // each placement that viewers may have seen, or may see
+  on_air_at: store.Index<(Name, Moment)>,  // each attempt that viewers may have seen, or may see
 }
 
 pub SpotIndexes is store.Indexes<SpotId, Spot> {
@@ -47,18 +47,18 @@ pub SpotIndexes is store.Indexes<SpotId, Spot> {
       :aired => {}
     }
 
-    add_airings(edit @on_air_at, id.contract, spot.placements)
+    add_airings(edit @on_air_at, id.contract, spot.attempts)
   }
 }
 
 // The loop is kept out of `add_keys`, so that proofs can read which other keys that adds.
-fn add_airings(edit index: store.Index<(Name, Moment)>, contract: Name, placements: [Placement]) {
-  claim every it in placements {
+fn add_airings(edit index: store.Index<(Name, Moment)>, contract: Name, attempts: [Attempt]) {
+  claim every it in attempts {
     if it.may_have_aired() { index.has((contract, it.span.start)) }
   }
 
-  for placement in placements {
-    if placement.may_have_aired() { index.add((contract, placement.span.start)) }
+  for attempt in attempts {
+    if attempt.may_have_aired() { index.add((contract, attempt.span.start)) }
   }
 }
 
@@ -189,7 +189,7 @@ pub State is saved_state.Stored {
 
     sends_are_listed = after.spots.all_changes(before.spots, (id, earlier, later) => {
       later is not some(spot)
-        or spot.placements.size == (earlier?.placements.size else 0)
+        or spot.attempts.size == (earlier?.attempts.size else 0)
         or (earlier is some(was) and is_sent_in_new_list(before, after, id, was, spot))
     })
 
@@ -199,7 +199,7 @@ pub State is saved_state.Stored {
 
     make_goods_end = after.spots.all_changes(before.spots, (_, earlier, later) => {
       earlier is not some(was)
-        or later?.placements.size == was.placements.size
+        or later?.attempts.size == was.attempts.size
         or not was.is_clipped_too_often()
     })
 
@@ -209,7 +209,7 @@ pub State is saved_state.Stored {
     lists_are_recorded = after.breaks.all_changes(before.breaks, (name, _, later) => {
       later is not some(sent) or sent.lineup.entries.all(entry => {
         after.spots.get(entry.spot) is some(spot)
-          and spot.placements.last() == Placement { break_name: name, span: sent.span }
+          and spot.attempts.last() == Attempt { break_name: name, span: sent.span }
       })
     })
 
@@ -217,7 +217,7 @@ pub State is saved_state.Stored {
     proved require kept_records
 
     rivals_stay_apart = after.spots.all_changes(before.spots, (_, earlier, later) => {
-      latest = earlier?.placements.last() else return true
+      latest = earlier?.attempts.last() else return true
       latest.outcome is not none
         or later?.stage() is some(:unreported(_))
         or not brings_rivals_together(before, after, latest.break_name, tx.now)
@@ -269,9 +269,9 @@ fn State.has_every_spot(self, contract: Name, terms: Terms) -> Bool {
 
 // The spot was already known to be owed, so one change can't both write it off and replace it.
 fn is_sent_in_new_list(before: State, after: State, id: SpotId, was: Spot, spot: Spot) -> Bool {
-  latest = spot.placements.last() else return false
+  latest = spot.attempts.last() else return false
   sent = after.breaks.get(latest.break_name) else return false
-  spot.placements.size == was.placements.size + 1
+  spot.attempts.size == was.attempts.size + 1
     and was.needs_a_break()
     and not before.breaks.has(latest.break_name)
     and sent.lineup.entries.any(it => it.spot == id)
@@ -286,7 +286,7 @@ fn moves_with_its_break(
   spot: Spot,
   now: Moment,
 ) -> Bool {
-  latest = was.placements.last() else return false
+  latest = was.attempts.last() else return false
   sent = before.breaks.get(latest.break_name) else return false
   moved = after.breaks.get(latest.break_name) else return false
   latest.span.start >= now
@@ -305,7 +305,7 @@ pub fn brings_rivals_together(before: State, after: State, break_name: Name, now
 }
 
 fn State.left_to_play(self, break_name: Name, lineup: Lineup) -> List<Entry> {
-  lineup.entries.filter(it => @placement(break_name, it.spot).outcome is none)
+  lineup.entries.filter(it => @attempt(break_name, it.spot).outcome is none)
 }
 
 pub fn State.zone(self) -> Zone {
@@ -322,8 +322,8 @@ pub fn State.contract(self, name: Name) -> Contract {
 
 pub fn State.spot(self, id: SpotId) -> Spot { @spots.get(id) else panic("a spot is never removed") }
 
-pub fn State.placement(self, break_name: Name, id: SpotId) -> Placement {
+pub fn State.attempt(self, break_name: Name, id: SpotId) -> Attempt {
   spot = @spot(id)
-  spot.placements.first_where(it => it.break_name == break_name)
-    else panic("each spot in a break's list has a placement there")
+  spot.attempts.first_where(it => it.break_name == break_name)
+    else panic("each spot in a break's list has an attempt there")
 }

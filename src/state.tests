@@ -59,7 +59,7 @@ test "a spot that aired can't be saved as unreported, missed or too short" {
   aired = desk_after_break(30)
 
   var longer = Spot(60)
-  longer.send("a", held.placements[0].span)
+  longer.send("a", held.attempts[0].span)
   longer.settle("a", Outcome { seconds: 30, witness: :playback }, aired.now)
   for spot in [held, missed, longer] {
     expect aired.broken_rule(state => state.spots.put(ford, spot)) == history_rule
@@ -68,7 +68,7 @@ test "a spot that aired can't be saved as unreported, missed or too short" {
 
 test "a held spot's attempt can't be moved to another break or time" {
   desk = desk_after_break()
-  span = desk.state.placement("a", ford).span
+  span = desk.state.attempt("a", ford).span
   (name, delay) = each(("b", 0s), ("a", 1h))
   var moved = Spot(30)
   moved.send(name, Span { ..span, start: span.start + delay })
