@@ -225,7 +225,7 @@ spec fn are_sent(
     if entries.any(it => it.spot == id) {
       before.row(id) is some(was)
         and after.row(id) is some(spot)
-        and was.needs_a_break()
+        and was.is_owed()
         and spot.length == was.length
         and spot.attempts == was.attempts + [Attempt { break_name: name, span }]
     } else {

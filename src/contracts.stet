@@ -91,29 +91,21 @@ pub fn Terms.can_fit(self) -> Bool {
   if @daily_limit is some(limit) { @spot_count <= limit * days } else { days > 0 }
 }
 
-// Whether a break that covers these minutes is within the contract's permitted days and hours. The
-// whole break has to be, since a spot moves up when one before it is dropped.
-pub fn Terms.permit(self, minutes: [LocalMinute]) -> Bool {
-  claim result == every at in minutes {
-    @campaign.first_day <= at.day <= @campaign.last_day
-      and @weekdays.include(at.day)
-      and @hours.include(at.minute)
-  }
-
-  minutes.all(at => @permit_day(at.day) and @hours.include(at.minute))
-}
-
-// Whether these minutes are all on permitted days, whatever the hours.
+// Whether these minutes are all on permitted days. The whole of a break has to be, and within the
+// hours too, since a spot moves up when one before it is dropped.
 pub fn Terms.permit_days(self, minutes: [LocalMinute]) -> Bool {
   claim result == every at in minutes {
     @campaign.first_day <= at.day <= @campaign.last_day and @weekdays.include(at.day)
   }
 
-  minutes.all(at => @permit_day(at.day))
+  minutes.all(at => @campaign.includes(at.day) and @weekdays.include(at.day))
 }
 
-fn Terms.permit_day(self, day: time.Date) -> Bool {
-  @campaign.includes(day) and @weekdays.include(day)
+// Whether these minutes are all within the hours, whatever the day.
+pub fn Terms.permit_hours(self, minutes: [LocalMinute]) -> Bool {
+  claim result == every at in minutes { @hours.include(at.minute) }
+
+  minutes.all(at => @hours.include(at.minute))
 }
 
 // Whether a break is far enough from the others that carry this contract's spots.

@@ -20,7 +20,8 @@ fn span(start: Str, length: Length = 60) -> Span {
 }
 
 fn permits(windows: Str, start: Str, length: Length = 60) -> Bool {
-  terms(windows).permit(span(start, length).local_minutes(Zone.new_utc()))
+  minutes = span(start, length).local_minutes(Zone.new_utc())
+  terms(windows).permit_days(minutes) and terms(windows).permit_hours(minutes)
 }
 
 test "the whole break has to be within the hours" {

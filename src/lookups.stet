@@ -54,8 +54,9 @@ proof fn keys_are_in_date_order(last_day: time.Date, name: Name, day: time.Date)
   claim is_key_before(last_day, name, day) == (last_day < day)
 }
 
-// Of the contract's spots up to number `last` that await a make-good, the one missed earliest.
-pub fn first_missed(state: State, contract: Name, last: Int) -> SpotId? {
+// Of the contract's spots up to number `last` that await a make-good, the one that was missed or
+// clipped earliest.
+pub fn first_make_good(state: State, contract: Name, last: Int) -> SpotId? {
   claim if result is some(id) {
     id.contract == contract and id.number <= last and awaits_make_good(state, id)
   }
@@ -69,12 +70,12 @@ pub fn first_missed(state: State, contract: Name, last: Int) -> SpotId? {
   own: store.Prefix<(Name, Moment)> = contract
   prove every name: Name, at: Moment { own.covers((name, at)) == (name == contract) }
 
-  earliest = try state.spots.all_by(it => it.missed_at).under(own).limit(1).keys().first()
+  earliest = try state.spots.all_by(it => it.awaiting_make_good).under(own).limit(1).keys().first()
   if earliest.number <= last { return earliest }
 
   // It was taken back from a later day's break, which is rare enough to look through the rest.
-  missed = state.spots.all_by(it => it.missed_at).under(own).keys()
-  missed.first_where(id => id.number <= last)
+  waiting = state.spots.all_by(it => it.awaiting_make_good).under(own).keys()
+  waiting.first_where(id => id.number <= last)
 }
 
 // The spot is known to have aired for less than its length in the last break that it was sent to,

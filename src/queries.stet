@@ -36,7 +36,7 @@ fn held(state: State, after: SpotId?, now: Moment) -> List<Text> {
   lines
 }
 
-// The spots that still needed a break when their campaigns ended, in the order that those ended.
+// The spots that were still owed when their campaigns ended, in the order that those ended.
 fn unplaced(state: State, after: SpotId?, now: Moment) -> List<Text> {
   var ended = state.contracts.all_by(it => it.last_day).before(state.date_at(now))
   if after is some(id) {
@@ -49,7 +49,7 @@ fn unplaced(state: State, after: SpotId?, now: Moment) -> List<Text> {
     name = contract.key()
     terms = contract.value().terms
     cursor = if after?.contract == name { after } else { none }
-    for row in state.spots.all_with_key(it => it.needs_a_break, name).after(cursor) {
+    for row in state.spots.all_with_key(it => it.owed, name).after(cursor) {
       attempts = row.value().attempts.size
       lines.push("{row.key()} {terms.advertiser} {terms.campaign.last_day} {attempts}")
       if lines.size == page_size { return lines }
@@ -72,7 +72,7 @@ fn behind(state: State, after: Name?, now: Moment) -> List<Text> {
   for contract in take not_ended {
     name = contract.key()
     terms = contract.value().terms
-    make_goods = state.spots.all_by(it => it.missed_at).under(name).count()
+    make_goods = state.spots.all_by(it => it.awaiting_make_good).under(name).count()
       + state.spots.count_by(it => it.clipped_too_often, name)
     overdue = count_unsent(state, name, terms.last_due_before(today))
     if make_goods == 0 and overdue == 0 { continue }
@@ -96,7 +96,7 @@ fn count_unsent(state: State, contract: Name, last: Int) -> Size {
 fn tally(state: State, name: Name, now: Moment) -> Text {
   contract = state.contracts.get(name) else fail Refusal.missing
   has_ended = contract.terms.campaign.has_ended(state.date_at(now))
-  without_a_break: Status = if contract.is_canceled {
+  if_owed: Status = if contract.is_canceled {
     :canceled
   } else if has_ended {
     :unplaced
@@ -105,15 +105,15 @@ fn tally(state: State, name: Name, now: Moment) -> Text {
   }
 
   statuses = List.filled_by(contract.terms.spot_count, i => {
-    status(state.spot(SpotId { contract: name, number: i + 1 }), without_a_break, now)
+    status(state.spot(SpotId { contract: name, number: i + 1 }), if_owed, now)
   })
 
   Status.all.map(each => "{each.name}={statuses.count(it => it == each)}").join(" ")
 }
 
-fn status(spot: Spot, without_a_break: Status, now: Moment) -> Status {
+fn status(spot: Spot, if_owed: Status, now: Moment) -> Status {
   match spot.stage() {
-    :unsent | :fell_short(_) => without_a_break
+    :unsent | :fell_short(_) => if_owed
     :unreported(_) => if spot.is_held(now) { :held } else { :sent }
     :aired => :aired
   }

@@ -91,7 +91,9 @@ spec fn may_go(state: State, span: Span, entry: Entry) -> Bool {
 pub spec fn is_within_terms(state: State, span: Span, id: SpotId, moving: Name?) -> Bool {
   terms = state.contracts.row(id.contract)?.terms else return false
   day = span.day(state.zone())
-  terms.permit(span.local_minutes(state.zone()))
+  minutes = span.local_minutes(state.zone())
+  terms.permit_days(minutes)
+    and terms.permit_hours(minutes)
     and is_spaced(state, id.contract, terms.spacing, span, moving)
     and (not terms.is_paced or terms.is_due(id.number, day.date))
     and (terms.daily_limit is not some(limit)
@@ -158,7 +160,7 @@ fn candidate(state: State, name: Name, span: Span, minutes: [LocalMinute], day: 
 
   contract = state.contract(name)
   terms = contract.terms
-  if not terms.permit(minutes) { return none }
+  if not (terms.permit_days(minutes) and terms.permit_hours(minutes)) { return none }
   last = terms.last_released(day.date)
   prove every id: SpotId {
     (id.number <= last) == (not terms.is_paced or terms.is_due(id.number, day.date))
@@ -166,7 +168,7 @@ fn candidate(state: State, name: Name, span: Span, minutes: [LocalMinute], day: 
 
   number = try next_spot(state, name, last)
   spot = SpotId { contract: name, number }
-  if not keeps_spacing(state, name, terms, span, none) { return none }
+  if not is_far_from_attempts(state, name, terms, span, none) { return none }
   if terms.daily_limit is some(limit) and is_day_full(state, name, day, limit, none) { return none }
 
   Candidate {
@@ -184,7 +186,7 @@ fn candidate(state: State, name: Name, span: Span, minutes: [LocalMinute], day: 
   }
 }
 
-// Of the spots up to number `last`, the one that was missed earliest, or else the first unsent.
+// Of the spots up to number `last`, the first make-good, or else the first unsent.
 fn next_spot(state: State, contract: Name, last: Int) -> SpotNumber? {
   claim if result is some(number) {
     number <= last and is_free(state, SpotId { contract, number })
@@ -196,8 +198,8 @@ fn next_spot(state: State, contract: Name, last: Int) -> SpotNumber? {
     }
   }
 
-  missed = lookups.first_missed(state, contract, last)
-  (missed else lookups.first_unsent(state, contract, last))?.number
+  make_good = lookups.first_make_good(state, contract, last)
+  (make_good else lookups.first_unsent(state, contract, last))?.number
 }
 
 // The first spot in a saved list whose contract doesn't allow it at a new time.
@@ -224,8 +226,8 @@ fn broken_term(
 ) -> Term? {
   terms = state.contract(id.contract).terms
   if not terms.permit_days(minutes) { return :days }
-  if not terms.permit(minutes) { return :hours }
-  if not keeps_spacing(state, id.contract, terms, span, moving) { return :spacing }
+  if not terms.permit_hours(minutes) { return :hours }
+  if not is_far_from_attempts(state, id.contract, terms, span, moving) { return :spacing }
   if terms.daily_limit is some(limit) and is_day_full(state, id.contract, day, limit, moving) {
     return :daily
   }
@@ -233,7 +235,13 @@ fn broken_term(
   if id.number > terms.last_released(day.date) { :pace } else { none }
 }
 
-fn keeps_spacing(state: State, contract: Name, terms: Terms, span: Span, moving: Name?) -> Bool {
+fn is_far_from_attempts(
+  state: State,
+  contract: Name,
+  terms: Terms,
+  span: Span,
+  moving: Name?,
+) -> Bool {
   claim result == is_spaced(state, contract, terms.spacing, span, moving)
 
   // Any other break is too far from the span for the spacing to matter.
@@ -287,7 +295,7 @@ fn close_entries(state: State, span: Span, moving: Name?) -> List<Entry> {
   for done, (name, other) in close {
     invariant every entry: Entry {
       entries.has(entry) == any (earlier, sent) in close[..done] {
-        sent.lineup.entries.has(entry) and not was_missed(state, earlier, entry.spot)
+        sent.lineup.entries.has(entry) and not was_wholly_missed(state, earlier, entry.spot)
       }
     }
 
@@ -331,12 +339,12 @@ pub spec fn has_close_rival(state: State, span: Span, entry: Entry, moving: Name
       and comes_within(state, name, 30s, span)
       and state.breaks.row(name) is some(other)
       and any rival in other.lineup.entries {
-        lineups.is_rival(rival, entry) and not was_missed(state, name, rival.spot)
+        lineups.is_rival(rival, entry) and not was_wholly_missed(state, name, rival.spot)
       }
   }
 }
 
-spec fn was_missed(state: State, break_name: Name, id: SpotId) -> Bool {
+spec fn was_wholly_missed(state: State, break_name: Name, id: SpotId) -> Bool {
   spot = state.spots.row(id) else return false
   spot.attempts.first_where(it => it.break_name == break_name)?.outcome?.seconds == 0
 }

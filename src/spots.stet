@@ -47,7 +47,7 @@ pub fn Spot.stage(self) -> Stage {
   if @verdict(outcome) is :aired { :aired } else { :fell_short(latest.span) }
 }
 
-pub fn Spot.needs_a_break(self) -> Bool {
+pub fn Spot.is_owed(self) -> Bool {
   // A spot that's been sent is owed again just when it's known to have been missed or clipped.
   claim if @attempts.last() is some(latest) {
     result == (latest.outcome is some(outcome) and outcome.seconds < @length)
@@ -96,7 +96,7 @@ pub fn Spot.continues(self, earlier: Spot) -> Bool {
 }
 
 pub fn Spot.send(edit self, break_name: Name, span: Span) {
-  require @needs_a_break()
+  require @is_owed()
 
   // The earlier attempts stay on record.
   claim @attempts == old @attempts + [Attempt { break_name, span }]

@@ -10,17 +10,17 @@ fn sent_at_noon() -> Spot {
 
 fn report(seconds: AiredSeconds) -> Outcome { Outcome { seconds, witness: :playback } }
 
-test "a missed or clipped spot needs another break" {
+test "a missed or clipped spot is owed again" {
   var spot = sent_at_noon()
   spot.settle("noon", report(each(0, 1, 29)), noon + 1m)
-  expect spot.needs_a_break()
+  expect spot.is_owed()
 }
 
 test "a spot that aired in full is done" {
   var spot = sent_at_noon()
   spot.settle("noon", report(30), noon + 1m)
   expect spot.stage() == :aired
-  expect not spot.needs_a_break()
+  expect not spot.is_owed()
   expect not spot.is_held(noon + 24h)
 }
 
@@ -29,10 +29,10 @@ test "a spot with no report is held 15 minutes after its break, until it's revie
   missed = Outcome { seconds: 0, witness: :reviewer("ann") }
   expect spot.settle("noon", missed, noon + 16m - 1s) fails :not_held
   expect spot.is_held(noon + 16m)
-  expect not spot.needs_a_break()
+  expect not spot.is_owed()
 
   spot.settle("noon", missed, noon + 16m)
-  expect spot.needs_a_break()
+  expect spot.is_owed()
 }
 
 test "a report that can't be true is refused" {

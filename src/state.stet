@@ -28,21 +28,22 @@ pub ContractIndexes is store.Indexes<Name, Contract> {
 
 // A Name here is the spot's contract, and a Moment is the start of a break.
 pub data SpotIndexes {
-  needs_a_break: store.Index<Name>,
+  owed: store.Index<Name>,
   unsent: store.Index<Name>,
   unreported: store.Index<SpotId>,
-  missed_at: store.Index<(Name, Moment)>,  // the spots that need a make-good, and may have one
-  clipped_too_often: store.Index<Name>,    // those that need one, and may not
-  on_air_at: store.Index<(Name, Moment)>,  // each attempt that viewers may have seen, or may see
+  // the spots that need a make-good, and may have one
+  awaiting_make_good: store.Index<(Name, Moment)>,  // missed or clipped, and may be sent again
+  clipped_too_often: store.Index<Name>,             // owed, but never sent again
+  on_air_at: store.Index<(Name, Moment)>,           // each attempt that wasn't wholly missed
 }
 
 pub SpotIndexes is store.Indexes<SpotId, Spot> {
   fn add_keys(edit self, id: SpotId, spot: Spot) {
-    if spot.needs_a_break() { @needs_a_break.add(id.contract) }
+    if spot.is_owed() { @owed.add(id.contract) }
     match spot.stage() {
       :unsent => @unsent.add(id.contract)
       :fell_short(_) if spot.is_clipped_too_often() => @clipped_too_often.add(id.contract)
-      :fell_short(span) => @missed_at.add((id.contract, span.start))
+      :fell_short(span) => @awaiting_make_good.add((id.contract, span.start))
       :unreported(_) => @unreported.add(id)
       :aired => {}
     }
@@ -272,7 +273,7 @@ fn is_sent_in_new_list(before: State, after: State, id: SpotId, was: Spot, spot:
   latest = spot.attempts.last() else return false
   sent = after.breaks.get(latest.break_name) else return false
   spot.attempts.size == was.attempts.size + 1
-    and was.needs_a_break()
+    and was.is_owed()
     and not before.breaks.has(latest.break_name)
     and sent.lineup.entries.any(it => it.spot == id)
 }
