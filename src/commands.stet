@@ -3,6 +3,7 @@
 import ./airtime { Span }
 import ./contracts { Terms }
 import ./lineups { Entry, Lineup }
+import ./lookups
 import ./names { Name, SpotId }
 import ./protocol { Airing, Command }
 import ./refusal { Refusal }
@@ -89,8 +90,7 @@ fn queue(edit state: State, name: Name, terms: Terms, now: Moment) {
 
   today = state.date_at(now)
   if terms.campaign.has_ended(today) { fail Refusal.ended }
-  open_contracts = state.contracts.all_by(it => it.last_day).from(today).count()
-  if open_contracts >= max_open_contracts { fail Refusal.full }
+  if lookups.open_contracts(state, today).count() >= max_open_contracts { fail Refusal.full }
 
   state.contracts.insert(name, Contract { terms, position: state.contracts.size() })
   add_spots(edit state.spots, name, terms)

@@ -1,11 +1,11 @@
-// The searches of the tables' indexes that filling a break relies on. Each claims to miss no row.
+// The searches of the tables' indexes that filling a break relies on. They claim to miss no row.
 // Their steps tell the prover how a range's bounds compare with the keys in it.
 import time
 import server/store
 import ./airtime { Day }
 import ./names { Name, SpotId }
 import ./spots { Spot }
-import ./state { Break, State }
+import ./state { Break, Contract, State }
 
 pub spec fn is_open(state: State, name: Name, day: time.Date) -> Bool {
   state.contracts.row(name) is some(contract)
@@ -13,8 +13,15 @@ pub spec fn is_open(state: State, name: Name, day: time.Date) -> Bool {
     and day <= contract.terms.campaign.last_day
 }
 
-// The contracts that aren't canceled, and whose campaigns haven't ended by this day.
-pub fn open_contracts(state: State, day: time.Date) -> List<Name> {
+pub type ContractWalk = store.Iter<Name, Contract, store.InMemory, store.ByIndex<(time.Date, Name)>>
+
+// The contracts that aren't canceled, and whose campaigns haven't ended by this day. They come by
+// last day, and then by name.
+pub fn open_contracts(state: State, day: time.Date) -> ContractWalk {
+  state.contracts.all_by(it => it.last_day).from(day)
+}
+
+pub fn open_contract_names(state: State, day: time.Date) -> List<Name> {
   claim result.all_distinct(name => name)
   claim every name: Name { result.has(name) == is_open(state, name, day) }
 
@@ -36,7 +43,7 @@ fn contracts_from(state: State, day: time.Date) -> List<Name> {
 
   claim every name in result { has_key_from(state, name, day) }
 
-  state.contracts.all_by(it => it.last_day).from(day).keys()
+  open_contracts(state, day).keys()
 }
 
 spec fn has_key_from(state: State, name: Name, day: time.Date) -> Bool {

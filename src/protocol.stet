@@ -42,10 +42,9 @@ pub fn parse(line: [u8]) -> Request {
     "MOVE" => :command(parse_move(arguments))
     "REPORT" => :command(:report(parse_airing(arguments)))
     "REVIEW" => :command(:review(parse_airing(arguments)))
-    "HELD" => :query(:held(parse_cursor(arguments)))
-    "UNPLACED" => :query(:unplaced(parse_cursor(arguments)))
-    "BEHIND" if arguments.is_empty() => :query(:behind(none))
-    "BEHIND" => :query(:behind(parse_name(only_word(arguments))))
+    "HELD" => :query(:held(parse_cursor(arguments, parse_spot)))
+    "UNPLACED" => :query(:unplaced(parse_cursor(arguments, parse_spot)))
+    "BEHIND" => :query(:behind(parse_cursor(arguments, parse_name)))
     "CONTRACT" => :query(:contract(parse_name(only_word(arguments))))
     "SPOT" => :query(:spot(parse_spot(only_word(arguments))))
     else => fail Refusal.unknown
@@ -105,12 +104,9 @@ fn parse_airing(arguments: [Str]) -> Airing {
   Airing { break_name: parse_name(name), spot: parse_spot(spot), seconds: parse_aired(seconds) }
 }
 
-fn parse_cursor(arguments: [Str]) -> SpotId? {
-  match arguments {
-    [] => none
-    [spot] => parse_spot(spot)
-    else => fail Refusal.arguments
-  }
+// A listing's first page has no cursor.
+fn parse_cursor<T>(arguments: [Str], parse_word: fn(Str) -> T fails Refusal) -> T? {
+  if arguments.is_empty() { none } else { parse_word(only_word(arguments)) }
 }
 
 fn only_word(arguments: [Str]) -> Str {

@@ -1,6 +1,8 @@
 // The requests that only read. Whether a spot is held or unplaced is worked out from the time, so
 // nothing has to run when a report falls due or a campaign ends.
+import time
 import zone { Zone }
+import ./lookups
 import ./names { Name, SpotId, SpotNumber }
 import ./protocol { Query }
 import ./refusal { Refusal }
@@ -39,10 +41,7 @@ fn held(state: State, after: SpotId?, now: Moment) -> List<Text> {
 // The spots that were still owed when their campaigns ended, in the order that those ended.
 fn unplaced(state: State, after: SpotId?, now: Moment) -> List<Text> {
   var ended = state.contracts.all_by(it => it.last_day).before(state.date_at(now))
-  if after is some(id) {
-    contract = state.contracts.get(id.contract) else fail Refusal.missing
-    ended = ended.from((contract.terms.campaign.last_day, id.contract))
-  }
+  if after is some(id) { ended = ended.from(place_of(state, id.contract)) }
 
   var lines = List<Text>()
   for contract in take ended {
@@ -62,11 +61,8 @@ fn unplaced(state: State, after: SpotId?, now: Moment) -> List<Text> {
 // The open contracts that have make-goods waiting or spots overdue, in the order that they end.
 fn behind(state: State, after: Name?, now: Moment) -> List<Text> {
   today = state.date_at(now)
-  var not_ended = state.contracts.all_by(it => it.last_day).from(today)
-  if after is some(name) {
-    contract = state.contracts.get(name) else fail Refusal.missing
-    not_ended = not_ended.after((contract.terms.campaign.last_day, name))
-  }
+  var not_ended = lookups.open_contracts(state, today)
+  if after is some(name) { not_ended = not_ended.after(place_of(state, name)) }
 
   var lines = List<Text>()
   for contract in take not_ended {
@@ -81,6 +77,12 @@ fn behind(state: State, after: Name?, now: Moment) -> List<Text> {
   }
 
   lines
+}
+
+// Where a cursor's contract comes in the order of last days, even if it's no longer listed.
+fn place_of(state: State, name: Name) -> (time.Date, Name) {
+  contract = state.contracts.get(name) else fail Refusal.missing
+  (contract.terms.campaign.last_day, name)
 }
 
 // How many of the contract's spots up to number `last` have never been sent.

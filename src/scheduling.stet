@@ -50,7 +50,7 @@ fn offers(state: State, span: Span) -> List<Entry> {
 
   minutes = span.local_minutes(state.zone())
   day = span.day(state.zone())
-  not_ended = lookups.open_contracts(state, day.date)
+  not_ended = lookups.open_contract_names(state, day.date)
   candidates = not_ended.filter_map(name => candidate(state, name, span, minutes, day))
   prove candidates.all_distinct(it => it.entry.spot.contract)
   prove every owed: Entry {
