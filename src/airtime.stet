@@ -4,6 +4,8 @@ import zone { Zone }
 import ./hours { Minute }
 import ./names { Length }
 
+pub const longest_break = Duration.from_seconds(names.max_length)
+
 pub data Span { start: Moment, length: Length }
 
 pub data LocalMinute { day: time.Date, minute: Minute }

@@ -1,14 +1,17 @@
 // The requests that write. Each edits a draft of the State, which is dropped if it's refused.
 // Each is also safe to repeat, since a client that gets no reply can't know whether it was saved.
 import ./airtime { Span }
+import ./breaches
 import ./contracts { Terms }
 import ./lineups { Entry, Lineup }
 import ./lookups
+import ./moves
 import ./names { Name, SpotId }
+import ./neighbors
 import ./protocol { Airing, Command }
 import ./refusal { Refusal }
 import ./scheduling
-import ./spots { Outcome, Attempt, Spot, Witness }
+import ./spots { Attempt, Outcome, Spot, Witness }
 import ./state { Break, Contract, SpotTable, State, brings_rivals_together }
 
 // Filling a break looks at every contract whose campaign hasn't ended.
@@ -142,8 +145,7 @@ fn call_break(edit state: State, name: Name, span: Span, now: Moment) -> Lineup 
 
   // A new break gets the plan's list, and just that list's spots are recorded as sent to it.
   claim if not (old state).breaks.has(name) {
-    succeeds
-      == (span.start >= now and not scheduling.runs_into_another_break(old state, span, none))
+    succeeds == (span.start >= now and not neighbors.runs_into_another_break(old state, span, none))
   }
 
   claim if succeeds and not (old state).breaks.has(name) {
@@ -171,7 +173,7 @@ fn call_break(edit state: State, name: Name, span: Span, now: Moment) -> Lineup 
   }
 
   if span.start < now { fail Refusal.started }
-  if scheduling.runs_into_another_break(state, span, none) { fail Refusal.overlap }
+  if neighbors.runs_into_another_break(state, span, none) { fail Refusal.overlap }
 
   lineup = scheduling.plan(state, span)
   send_spots(edit state.spots, lineup.entries, name, span)
@@ -269,12 +271,10 @@ fn move_break(edit state: State, name: Name, start: Moment, now: Moment) -> Line
       == (start == was.span.start
         or (min(start, was.span.start) >= now
           and not (old state).left_starts.has((name, start))
-          and scheduling.stands_apart(old state, span, name)
-          and not was.lineup.entries.any(
-            it => scheduling.has_close_rival(old state, span, it, name)
-          )
+          and neighbors.stands_apart(old state, span, name)
+          and not was.lineup.entries.any(it => neighbors.has_close_rival(old state, span, it, name))
           and was.lineup.entries.all(
-            it => scheduling.is_within_terms(old state, span, it.spot, name)
+            it => breaches.is_within_terms(old state, span, it.spot, name)
           )))
   }
 
@@ -285,12 +285,10 @@ fn move_break(edit state: State, name: Name, start: Moment, now: Moment) -> Line
   if sent.span.start < now or start < now { fail Refusal.started }
 
   span = Span { ..sent.span, start }
-  if scheduling.runs_into_another_break(state, span, name) { fail Refusal.overlap }
-  if scheduling.moves_close_to_rival(state, name, sent.lineup.entries, span) {
-    fail Refusal.overlap
-  }
+  if neighbors.runs_into_another_break(state, span, name) { fail Refusal.overlap }
+  if moves.comes_close_to_rival(state, name, sent.lineup.entries, span) { fail Refusal.overlap }
 
-  if scheduling.first_breach(state, name, sent.lineup.entries, span) is some(breach) {
+  if moves.first_breach(state, name, sent.lineup.entries, span) is some(breach) {
     fail Refusal.outside_terms(breach)
   }
 

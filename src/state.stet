@@ -5,9 +5,11 @@ import zone { Zone }
 import server/saved_state
 import server/store
 import ./airtime { Span }
+import ./breaches
 import ./contracts { Terms }
 import ./lineups { Entry, Lineup }
 import ./names { Name, SpotId }
+import ./neighbors
 import ./scheduling
 import ./spots { Attempt, Spot }
 
@@ -236,7 +238,7 @@ pub State is saved_state.Stored {
       proved require every name: Name {
         if before.breaks.row(name) is none and after.breaks.row(name) is some(sent) {
           scheduling.honors_contracts(before, sent.span, sent.lineup.entries)
-            and scheduling.stands_apart(before, sent.span, none)
+            and neighbors.stands_apart(before, sent.span, none)
         }
       }
 
@@ -244,9 +246,8 @@ pub State is saved_state.Stored {
         if before.breaks.row(name) is some(was)
             and after.breaks.row(name) is some(sent)
             and sent.span != was.span {
-          sent.lineup.entries.all(
-            it => scheduling.is_within_terms(before, sent.span, it.spot, name)
-          ) and scheduling.stands_apart(before, sent.span, name)
+          sent.lineup.entries.all(it => breaches.is_within_terms(before, sent.span, it.spot, name))
+            and neighbors.stands_apart(before, sent.span, name)
         }
       }
 
@@ -254,7 +255,7 @@ pub State is saved_state.Stored {
       proved require every name: Name {
         if after.breaks.row(name) is some(sent) and before.breaks.row(name)?.span != sent.span {
           every entry in sent.lineup.entries {
-            not scheduling.has_close_rival(before, sent.span, entry, name)
+            not neighbors.has_close_rival(before, sent.span, entry, name)
           }
         }
       }
