@@ -13,6 +13,17 @@ pub data LocalMinute { day: time.Date, minute: Minute }
 // A date on the channel's clock. It lasts until `end`, which isn't always 24 hours from `start`.
 pub data Day { date: time.Date, start: Moment, end: Moment }
 
+// A span as it reads on the channel's clock. It's worked out once, for all contracts to be checked
+// against.
+pub type LocalSpan {
+  pub readonly span: Span,
+  pub readonly day: Day,  // the one on which it starts
+  pub readonly minutes: List<LocalMinute>,
+  pub readonly dates: List<time.Date>,  // the days of those minutes, each once
+}
+  claim every at in @minutes { @dates.has(at.day) }
+  claim every date in @dates { @minutes.any(at => at.day == date) }
+
 // The first moment after the span.
 pub fn Span.end(self) -> Moment {
   claim result == @start + 1s * @length
@@ -20,8 +31,18 @@ pub fn Span.end(self) -> Moment {
   @start + Duration.from_seconds(@length)
 }
 
+pub fn Span.in_zone(self, channel_zone: Zone) -> LocalSpan {
+  claim result.span == self
+    and result.day == @day(channel_zone)
+    and result.minutes == @local_minutes(channel_zone)
+
+  minutes = @local_minutes(channel_zone)
+  dates = Set.of(minutes.map(at => at.day)).keys()
+  LocalSpan { span: self, day: @day(channel_zone), minutes, dates }
+}
+
 // The day on which the span starts.
-pub fn Span.day(self, channel_zone: Zone) -> Day {
+fn Span.day(self, channel_zone: Zone) -> Day {
   claim result.date == channel_zone.to_local(@start).date
   claim result.start == channel_zone.start_of_day(result.date)
   claim if result.date.plus_days(1) is some(next) { result.end == channel_zone.start_of_day(next) }
@@ -36,7 +57,7 @@ pub fn Span.day(self, channel_zone: Zone) -> Day {
 
 // Every minute that the channel's clock shows during the span. Its two ends wouldn't do, since
 // the clocks may change between them.
-pub fn Span.local_minutes(self, channel_zone: Zone) -> List<LocalMinute> {
+fn Span.local_minutes(self, channel_zone: Zone) -> List<LocalMinute> {
   // No moment of the span is left out.
   claim every at: Moment {
     if @start <= at < @end() {

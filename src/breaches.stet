@@ -1,6 +1,6 @@
 // Checks a spot against its contract's terms, for a new break or a moved one.
 // Below, `moving` names a saved break whose old time doesn't count, and is none for a new one.
-import ./airtime { Day, LocalMinute, Span, longest_break }
+import ./airtime { Day, LocalSpan, Span, longest_break }
 import ./contracts { Terms }
 import ./lookups { AttemptId, counts_on }
 import ./names { Name, SpotId }
@@ -9,16 +9,14 @@ import ./state { State }
 
 // The break is within the permitted days, hours, spacing, daily limit and pace of the spot's
 // contract, whether or not that's canceled.
-pub spec fn is_within_terms(state: State, span: Span, id: SpotId, moving: Name?) -> Bool {
+pub spec fn is_within_terms(state: State, local: LocalSpan, id: SpotId, moving: Name?) -> Bool {
   terms = state.contracts.row(id.contract)?.terms else return false
-  day = span.day(state.zone())
-  minutes = span.local_minutes(state.zone())
-  terms.permit_days(minutes)
-    and terms.permit_hours(minutes)
-    and is_spaced(state, id.contract, terms.spacing, span, moving)
-    and (not terms.is_paced or terms.is_due(id.number, day.date))
+  terms.permit_days(local)
+    and terms.permit_hours(local)
+    and is_spaced(state, id.contract, terms.spacing, local.span, moving)
+    and (not terms.is_paced or terms.is_due(id.number, local.day.date))
     and (terms.daily_limit is not some(limit)
-      or not has_attempts(state, id.contract, day, limit, moving))
+      or not has_attempts(state, id.contract, local.day, limit, moving))
 }
 
 // The break is far enough from each one in which any of the contract's spots has aired, or may yet.
@@ -51,23 +49,17 @@ spec fn has_attempts(state: State, contract: Name, day: Day, count: Int, moving:
 }
 
 // The first term that a spot would break, if its break moved to this time.
-pub fn broken_term(
-  state: State,
-  moving: Name,
-  id: SpotId,
-  span: Span,
-  minutes: [LocalMinute],
-  day: Day,
-) -> Term? {
+pub fn broken_term(state: State, moving: Name, id: SpotId, local: LocalSpan) -> Term? {
   terms = state.contract(id.contract).terms
-  if not terms.permit_days(minutes) { return :days }
-  if not terms.permit_hours(minutes) { return :hours }
-  if not is_far_from_attempts(state, id.contract, terms, span, moving) { return :spacing }
-  if terms.daily_limit is some(limit) and is_day_full(state, id.contract, day, limit, moving) {
+  if not terms.permit_days(local) { return :days }
+  if not terms.permit_hours(local) { return :hours }
+  if not is_far_from_attempts(state, id.contract, terms, local.span, moving) { return :spacing }
+  if terms.daily_limit is some(limit)
+      and is_day_full(state, id.contract, local.day, limit, moving) {
     return :daily
   }
 
-  if id.number > terms.last_released(day.date) { :pace } else { none }
+  if id.number > terms.last_released(local.day.date) { :pace } else { none }
 }
 
 pub fn is_far_from_attempts(

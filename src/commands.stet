@@ -149,7 +149,7 @@ fn call_break(edit state: State, name: Name, span: Span, now: Moment) -> Lineup 
   }
 
   claim if succeeds and not (old state).breaks.has(name) {
-    result == scheduling.plan(old state, span)
+    result == scheduling.plan(old state, span.in_zone((old state).zone()))
       and are_sent(old state.spots, state.spots, result.entries, name, span)
   }
 
@@ -175,7 +175,7 @@ fn call_break(edit state: State, name: Name, span: Span, now: Moment) -> Lineup 
   if span.start < now { fail Refusal.started }
   if neighbors.runs_into_another_break(state, span, none) { fail Refusal.overlap }
 
-  lineup = scheduling.plan(state, span)
+  lineup = scheduling.plan(state, span.in_zone(state.zone()))
   send_spots(edit state.spots, lineup.entries, name, span)
   state.breaks.insert(name, Break { span, lineup })
   lineup
@@ -274,7 +274,12 @@ fn move_break(edit state: State, name: Name, start: Moment, now: Moment) -> Line
           and neighbors.stands_apart(old state, span, name)
           and not was.lineup.entries.any(it => neighbors.has_close_rival(old state, span, it, name))
           and was.lineup.entries.all(
-            it => breaches.is_within_terms(old state, span, it.spot, name)
+            it => breaches.is_within_terms(
+              old state,
+              span.in_zone((old state).zone()),
+              it.spot,
+              name,
+            )
           )))
   }
 
@@ -288,7 +293,8 @@ fn move_break(edit state: State, name: Name, start: Moment, now: Moment) -> Line
   if neighbors.runs_into_another_break(state, span, name) { fail Refusal.overlap }
   if moves.comes_close_to_rival(state, name, sent.lineup.entries, span) { fail Refusal.overlap }
 
-  if moves.first_breach(state, name, sent.lineup.entries, span) is some(breach) {
+  local = span.in_zone(state.zone())
+  if moves.first_breach(state, name, sent.lineup.entries, local) is some(breach) {
     fail Refusal.outside_terms(breach)
   }
 

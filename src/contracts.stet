@@ -1,6 +1,6 @@
 // What an advertiser has bought.
 import time
-import ./airtime { LocalMinute, Span }
+import ./airtime { LocalSpan, Span }
 import ./hours { Hours }
 import ./names { Length, Name, SpotNumber }
 import ./weekdays { Weekdays }
@@ -91,21 +91,21 @@ pub fn Terms.can_fit(self) -> Bool {
   if @daily_limit is some(limit) { @spot_count <= limit * days } else { days > 0 }
 }
 
-// Whether these minutes are all on permitted days. The whole of a break has to be, and within the
-// hours too, since a spot moves up when one before it is dropped.
-pub fn Terms.permit_days(self, minutes: [LocalMinute]) -> Bool {
-  claim result == every at in minutes {
+// Whether a break is on permitted days. The whole of it has to be, and within the hours too, since
+// a spot moves up when one before it is dropped.
+pub fn Terms.permit_days(self, local: LocalSpan) -> Bool {
+  claim result == every at in local.minutes {
     @campaign.first_day <= at.day <= @campaign.last_day and @weekdays.include(at.day)
   }
 
-  minutes.all(at => @campaign.includes(at.day) and @weekdays.include(at.day))
+  local.dates.all(date => @campaign.includes(date) and @weekdays.include(date))
 }
 
-// Whether these minutes are all within the hours, whatever the day.
-pub fn Terms.permit_hours(self, minutes: [LocalMinute]) -> Bool {
-  claim result == every at in minutes { @hours.include(at.minute) }
+// Whether a break is within the hours, whatever the day.
+pub fn Terms.permit_hours(self, local: LocalSpan) -> Bool {
+  claim result == every at in local.minutes { @hours.include(at.minute) }
 
-  minutes.all(at => @hours.include(at.minute))
+  local.minutes.all(at => @hours.include(at.minute))
 }
 
 // Whether a break is far enough from the others that carry this contract's spots.

@@ -20,8 +20,8 @@ fn span(start: Str, length: Length = 60) -> Span {
 }
 
 fn permits(windows: Str, start: Str, length: Length = 60) -> Bool {
-  minutes = span(start, length).local_minutes(Zone.new_utc())
-  terms(windows).permit_days(minutes) and terms(windows).permit_hours(minutes)
+  local = span(start, length).in_zone(Zone.new_utc())
+  terms(windows).permit_days(local) and terms(windows).permit_hours(local)
 }
 
 test "the whole break has to be within the hours" {

@@ -1,5 +1,5 @@
 // Judges whether the spots in a saved list may move to a new time.
-import ./airtime { Span }
+import ./airtime { LocalSpan, Span }
 import ./breaches
 import ./lineups { Entry }
 import ./names { Name }
@@ -8,17 +8,12 @@ import ./refusal { Breach }
 import ./state { State }
 
 // The first spot in a saved list whose contract doesn't allow it at a new time.
-pub fn first_breach(state: State, name: Name, entries: [Entry], span: Span) -> Breach? {
+pub fn first_breach(state: State, name: Name, entries: [Entry], local: LocalSpan) -> Breach? {
   claim (result is none)
-    == entries.all(entry => breaches.is_within_terms(state, span, entry.spot, name))
+    == entries.all(entry => breaches.is_within_terms(state, local, entry.spot, name))
 
-  minutes = span.local_minutes(state.zone())
-  day = span.day(state.zone())
   breaches = entries.filter_map(entry => {
-    Breach {
-      spot: entry.spot,
-      term: try breaches.broken_term(state, name, entry.spot, span, minutes, day),
-    }
+    Breach { spot: entry.spot, term: try breaches.broken_term(state, name, entry.spot, local) }
   })
 
   breaches.first()

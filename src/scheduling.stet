@@ -1,5 +1,5 @@
 // Chooses the spots for a new break.
-import ./airtime { Day, LocalMinute, Span }
+import ./airtime { LocalSpan }
 import ./breaches
 import ./lineups { Entry, Lineup }
 import ./lookups { awaits_make_good, is_open, is_unsent }
@@ -14,45 +14,45 @@ data Urgency { time_left: Int, is_first_attempt: Bool, position: Size }
 
 Urgency is Ordered
 
-pub fn plan(state: State, span: Span) -> Lineup {
-  claim result.break_length == span.length
-  claim honors_contracts(state, span, result.entries)
-  claim every entry in result.entries { not has_close_rival(state, span, entry, none) }
+pub fn plan(state: State, local: LocalSpan) -> Lineup {
+  claim result.break_length == local.span.length
+  claim honors_contracts(state, local, result.entries)
+  claim every entry in result.entries { not has_close_rival(state, local.span, entry, none) }
 
   // A saved spot that may go is only passed over for a close rival, or for want of a place.
   claim every owed: Entry {
-    if may_go(state, span, owed) and not has_close_rival(state, span, owed, none) {
+    if may_go(state, local, owed) and not has_close_rival(state, local.span, owed, none) {
       result.entries.any(it => takes_turn_of(state, it.spot, owed.spot))
         or result.has_no_place_for(owed)
     }
   }
 
-  close = neighbors.close_entries(state, span, none)
-  lineups.fill(span.length, offers(state, span).filter(it => not lineups.has_rival_of(close, it)))
+  close = neighbors.close_entries(state, local.span, none)
+  lineups.fill(
+    local.span.length,
+    offers(state, local).filter(it => not lineups.has_rival_of(close, it)),
+  )
 }
 
 // What each contract offers the break, with the most urgent first.
-fn offers(state: State, span: Span) -> List<Entry> {
-  claim every entry in result { may_go(state, span, entry) }
+fn offers(state: State, local: LocalSpan) -> List<Entry> {
+  claim every entry in result { may_go(state, local, entry) }
   claim result.all_distinct(it => it.spot.contract)
   claim every owed: Entry {
-    if may_go(state, span, owed) { result.any(it => takes_turn_of(state, it.spot, owed.spot)) }
+    if may_go(state, local, owed) { result.any(it => takes_turn_of(state, it.spot, owed.spot)) }
   }
 
-  minutes = span.local_minutes(state.zone())
-  day = span.day(state.zone())
-  not_ended = lookups.open_contract_names(state, day.date)
-  candidates = not_ended.filter_map(name => candidate(state, name, span, minutes, day))
+  not_ended = lookups.open_contract_names(state, local.day.date)
+  candidates = not_ended.filter_map(name => candidate(state, name, local))
   prove candidates.all_distinct(it => it.entry.spot.contract)
   prove every owed: Entry {
-    if may_go(state, span, owed) {
+    if may_go(state, local, owed) {
       candidates.any(it => takes_turn_of(state, it.entry.spot, owed.spot))
     }
   } by {
     // The spot's contract is among those that were asked, and it made an offer.
     prove not_ended.has(owed.spot.contract)
-    prove candidate(state, owed.spot.contract, span, minutes, day) is some(it)
-      and candidates.has(it)
+    prove candidate(state, owed.spot.contract, local) is some(it) and candidates.has(it)
   }
 
   candidates.sorted_by(it => it.urgency).map(it => it.entry)
@@ -60,21 +60,21 @@ fn offers(state: State, span: Span) -> List<Entry> {
 
 // It's the same for a make-good as for a first attempt. Two of a contract's spots in one break
 // would have no spacing at all.
-pub spec fn honors_contracts(state: State, span: Span, entries: [Entry]) -> Bool {
-  entries.all(entry => may_go(state, span, entry)) and entries.all_distinct(it => it.spot.contract)
+pub spec fn honors_contracts(state: State, local: LocalSpan, entries: [Entry]) -> Bool {
+  entries.all(entry => may_go(state, local, entry)) and entries.all_distinct(it => it.spot.contract)
 }
 
 // The entry is a spot that's free to go, with its contract's details, and the break is within that
 // contract's terms.
-spec fn may_go(state: State, span: Span, entry: Entry) -> Bool {
+spec fn may_go(state: State, local: LocalSpan, entry: Entry) -> Bool {
   name = entry.spot.contract
   terms = state.contracts.row(name)?.terms else return false
-  is_open(state, name, span.day(state.zone()).date)
+  is_open(state, name, local.day.date)
     and is_free(state, entry.spot)
     and entry.advertiser == terms.advertiser
     and entry.category == terms.category
     and entry.length == terms.length
-    and breaches.is_within_terms(state, span, entry.spot, none)
+    and breaches.is_within_terms(state, local, entry.spot, none)
 }
 
 // The spot is owed and may be sent, and no list is waiting to play it.
@@ -88,36 +88,31 @@ spec fn takes_turn_of(state: State, chosen: SpotId, owed: SpotId) -> Bool {
 }
 
 // A contract offers a break one spot at most.
-fn candidate(state: State, name: Name, span: Span, minutes: [LocalMinute], day: Day) -> Candidate? {
+fn candidate(state: State, name: Name, local: LocalSpan) -> Candidate? {
   claim if result is some(offered) { offered.entry.spot.contract == name }
-  claim if minutes == span.local_minutes(state.zone())
-      and day == span.day(state.zone())
-      and is_open(state, name, day.date)
-      and result is some(offered) {
-    may_go(state, span, offered.entry)
+  claim if is_open(state, name, local.day.date) and result is some(offered) {
+    may_go(state, local, offered.entry)
   }
 
   claim every owed: Entry {
-    if minutes == span.local_minutes(state.zone())
-        and day == span.day(state.zone())
-        and owed.spot.contract == name
-        and may_go(state, span, owed) {
+    if owed.spot.contract == name and may_go(state, local, owed) {
       result is some(offered) and takes_turn_of(state, offered.entry.spot, owed.spot)
     }
   }
 
   contract = state.contract(name)
   terms = contract.terms
-  if not (terms.permit_days(minutes) and terms.permit_hours(minutes)) { return none }
-  last = terms.last_released(day.date)
+  if not (terms.permit_days(local) and terms.permit_hours(local)) { return none }
+  last = terms.last_released(local.day.date)
   prove every id: SpotId {
-    (id.number <= last) == (not terms.is_paced or terms.is_due(id.number, day.date))
+    (id.number <= last) == (not terms.is_paced or terms.is_due(id.number, local.day.date))
   }
 
   number = try next_spot(state, name, last)
   spot = SpotId { contract: name, number }
-  if not breaches.is_far_from_attempts(state, name, terms, span, none) { return none }
-  if terms.daily_limit is some(limit) and breaches.is_day_full(state, name, day, limit, none) {
+  if not breaches.is_far_from_attempts(state, name, terms, local.span, none) { return none }
+  if terms.daily_limit is some(limit)
+      and breaches.is_day_full(state, name, local.day, limit, none) {
     return none
   }
 
@@ -129,7 +124,7 @@ fn candidate(state: State, name: Name, span: Span, minutes: [LocalMinute], day: 
       length: terms.length,
     },
     urgency: Urgency {
-      time_left: terms.time_left(day.date),
+      time_left: terms.time_left(local.day.date),
       is_first_attempt: state.spot(spot).stage() is :unsent,
       position: contract.position,
     },

@@ -237,7 +237,7 @@ pub State is saved_state.Stored {
     if not tx.skips_proof {
       proved require every name: Name {
         if before.breaks.row(name) is none and after.breaks.row(name) is some(sent) {
-          scheduling.honors_contracts(before, sent.span, sent.lineup.entries)
+          scheduling.honors_contracts(before, sent.span.in_zone(before.zone()), sent.lineup.entries)
             and neighbors.stands_apart(before, sent.span, none)
         }
       }
@@ -246,8 +246,9 @@ pub State is saved_state.Stored {
         if before.breaks.row(name) is some(was)
             and after.breaks.row(name) is some(sent)
             and sent.span != was.span {
-          sent.lineup.entries.all(it => breaches.is_within_terms(before, sent.span, it.spot, name))
-            and neighbors.stands_apart(before, sent.span, name)
+          sent.lineup.entries.all(
+            it => breaches.is_within_terms(before, sent.span.in_zone(before.zone()), it.spot, name)
+          ) and neighbors.stands_apart(before, sent.span, name)
         }
       }
 
