@@ -7,6 +7,40 @@ import ./names { Name, SpotId }
 import ./refusal { Term }
 import ./state { State }
 
+// The first term that the spot would break. A new term goes in one of the two functions below. They
+// are apart so that filling a break can rule a contract out before it looks for a spot.
+pub fn broken_term(state: State, local: LocalSpan, id: SpotId, moving: Name?) -> Term? {
+  claim (result is none) == is_within_terms(state, local, id, moving)
+
+  terms = state.contract(id.contract).terms
+  broken_by_time(terms, local) else broken_by_spot(state, terms, local, id, moving)
+}
+
+// Checks the terms that only depend on the break's time.
+pub fn broken_by_time(terms: Terms, local: LocalSpan) -> Term? {
+  if not terms.permit_days(local) { return :days }
+  if not terms.permit_hours(local) { return :hours }
+  none
+}
+
+// Checks the terms that also depend on the spot, or on its contract's other attempts.
+pub fn broken_by_spot(
+  state: State,
+  terms: Terms,
+  local: LocalSpan,
+  id: SpotId,
+  moving: Name?,
+) -> Term? {
+  if not is_far_from_attempts(state, id.contract, terms, local.span, moving) { return :spacing }
+  if terms.daily_limit is some(limit)
+      and is_day_full(state, id.contract, local.day, limit, moving) {
+    return :daily
+  }
+
+  if id.number > terms.last_released(local.day.date) { return :pace }
+  none
+}
+
 // The break is within the permitted days, hours, spacing, daily limit and pace of the spot's
 // contract, whether or not that's canceled.
 pub spec fn is_within_terms(state: State, local: LocalSpan, id: SpotId, moving: Name?) -> Bool {
@@ -48,21 +82,7 @@ spec fn has_attempts(state: State, contract: Name, day: Day, count: Int, moving:
   }
 }
 
-// The first term that a spot would break, if its break moved to this time.
-pub fn broken_term(state: State, moving: Name, id: SpotId, local: LocalSpan) -> Term? {
-  terms = state.contract(id.contract).terms
-  if not terms.permit_days(local) { return :days }
-  if not terms.permit_hours(local) { return :hours }
-  if not is_far_from_attempts(state, id.contract, terms, local.span, moving) { return :spacing }
-  if terms.daily_limit is some(limit)
-      and is_day_full(state, id.contract, local.day, limit, moving) {
-    return :daily
-  }
-
-  if id.number > terms.last_released(local.day.date) { :pace } else { none }
-}
-
-pub fn is_far_from_attempts(
+fn is_far_from_attempts(
   state: State,
   contract: Name,
   terms: Terms,
@@ -80,7 +100,7 @@ pub fn is_far_from_attempts(
   })
 }
 
-pub fn is_day_full(state: State, contract: Name, day: Day, limit: Int, moving: Name?) -> Bool {
+fn is_day_full(state: State, contract: Name, day: Day, limit: Int, moving: Name?) -> Bool {
   claim result == has_attempts(state, contract, day, limit, moving)
 
   attempts = lookups.attempts_on(state, contract, day, moving)

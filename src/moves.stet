@@ -13,7 +13,7 @@ pub fn first_breach(state: State, name: Name, entries: [Entry], local: LocalSpan
     == entries.all(entry => breaches.is_within_terms(state, local, entry.spot, name))
 
   breaches = entries.filter_map(entry => {
-    Breach { spot: entry.spot, term: try breaches.broken_term(state, name, entry.spot, local) }
+    Breach { spot: entry.spot, term: try breaches.broken_term(state, local, entry.spot, name) }
   })
 
   breaches.first()

@@ -102,7 +102,7 @@ fn candidate(state: State, name: Name, local: LocalSpan) -> Candidate? {
 
   contract = state.contract(name)
   terms = contract.terms
-  if not (terms.permit_days(local) and terms.permit_hours(local)) { return none }
+  if breaches.broken_by_time(terms, local) is not none { return none }
   last = terms.last_released(local.day.date)
   prove every id: SpotId {
     (id.number <= last) == (not terms.is_paced or terms.is_due(id.number, local.day.date))
@@ -110,11 +110,7 @@ fn candidate(state: State, name: Name, local: LocalSpan) -> Candidate? {
 
   number = try next_spot(state, name, last)
   spot = SpotId { contract: name, number }
-  if not breaches.is_far_from_attempts(state, name, terms, local.span, none) { return none }
-  if terms.daily_limit is some(limit)
-      and breaches.is_day_full(state, name, local.day, limit, none) {
-    return none
-  }
+  if breaches.broken_by_spot(state, terms, local, spot, none) is not none { return none }
 
   Candidate {
     entry: Entry {
