@@ -1,7 +1,6 @@
 // The requests that write. Each edits a draft of the State, which is dropped if it's refused.
 // Each is also safe to repeat, since a client that gets no reply can't know whether it was saved.
 import ./airtime { Span }
-import ./breaches
 import ./contracts { Terms }
 import ./lineups { Entry, Lineup }
 import ./lookups
@@ -271,16 +270,7 @@ fn move_break(edit state: State, name: Name, start: Moment, now: Moment) -> Line
       == (start == was.span.start
         or (min(start, was.span.start) >= now
           and not (old state).left_starts.has((name, start))
-          and neighbors.stands_apart(old state, span, name)
-          and not was.lineup.entries.any(it => neighbors.has_close_rival(old state, span, it, name))
-          and was.lineup.entries.all(
-            it => breaches.is_within_terms(
-              old state,
-              span.in_zone((old state).zone()),
-              it.spot,
-              name,
-            )
-          )))
+          and moves.may_move(old state, name, was.lineup.entries, span)))
   }
 
   sent = state.breaks.get(name) else fail Refusal.missing
@@ -290,13 +280,7 @@ fn move_break(edit state: State, name: Name, start: Moment, now: Moment) -> Line
   if sent.span.start < now or start < now { fail Refusal.started }
 
   span = Span { ..sent.span, start }
-  if neighbors.runs_into_another_break(state, span, name) { fail Refusal.overlap }
-  if moves.comes_close_to_rival(state, name, sent.lineup.entries, span) { fail Refusal.overlap }
-
-  local = span.in_zone(state.zone())
-  if moves.first_breach(state, name, sent.lineup.entries, local) is some(breach) {
-    fail Refusal.outside_terms(breach)
-  }
+  if moves.refusal(state, name, sent.lineup.entries, span) is some(reason) { fail reason }
 
   move_spots(edit state.spots, sent.lineup.entries, span, now)
   state.breaks.put(name, Break { span, lineup: sent.lineup })

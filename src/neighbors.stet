@@ -62,6 +62,12 @@ fn breaks_within(state: State, gap: Duration, span: Span, moving: Name?) -> List
   })
 }
 
+// A list with these entries neither runs into another break, nor has a rival in a close one.
+pub spec fn keeps_clear(state: State, span: Span, entries: [Entry], moving: Name?) -> Bool {
+  stands_apart(state, span, moving)
+    and every entry in entries { not has_close_rival(state, span, entry, moving) }
+}
+
 // Viewers get a second or more of something else between this break and any other's spots.
 pub spec fn stands_apart(state: State, span: Span, moving: Name?) -> Bool {
   every name: Name { name == moving or not comes_within(state, name, 1s, span) }
