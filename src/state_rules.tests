@@ -1,6 +1,9 @@
 // These tests break each rule in `State.rules` on purpose, which the commands never do.
+import ./airtime { Span }
 import ./desk { Desk, march, moment }
+import ./lineups
 import ./spots { AiredSeconds, Outcome }
+import ./state { Break, Contract }
 
 const ford = SpotId { contract: "ford", number: 1 }
 
