@@ -142,17 +142,19 @@ fn call_break(edit state: State, name: Name, span: Span, now: Moment) -> Lineup 
   // The list that's returned is the one that's saved.
   claim if succeeds { state.breaks.row(name) == Break { span, lineup: result } }
 
-  // A new break gets the plan's list, and just that list's spots are recorded as sent to it.
+  // A new break is only refused if it has started, or runs into another.
   claim if not (old state).breaks.has(name) {
     succeeds == (span.start >= now and not neighbors.runs_into_another_break(old state, span, none))
   }
 
+  // A new break gets the plan's list, and just that list's spots are recorded as sent to it.
   claim if succeeds and not (old state).breaks.has(name) {
     result == scheduling.plan(old state, span.in_zone((old state).zone()))
       and are_sent(old state.spots, state.spots, result.entries, name, span)
   }
 
-  // None of them has been clipped three times.
+  // None of them has been clipped three times. The plan's claims imply this, but the proof of
+  // `state_rules.make_goods_end` needs it said here.
   claim if succeeds and not (old state).breaks.has(name) {
     every entry in result.entries {
       (old state).spots.row(entry.spot) is some(was) and not was.is_clipped_too_often()
@@ -254,7 +256,8 @@ fn move_break(edit state: State, name: Name, start: Moment, now: Moment) -> Line
     }
   }
 
-  // Each spot's latest attempt is then in this break, at its new time.
+  // Each spot's latest attempt is then in this break, at its new time. The claims above imply this,
+  // but the proof of `state_rules.lists_are_recorded` needs it in this form.
   claim if succeeds and (old state).breaks.row(name) is some(was) and was.span.start != start {
     every entry in result.entries {
       state.spots.row(entry.spot) is some(spot)
