@@ -102,8 +102,6 @@ fn add_spots(edit spots: SpotTable, contract: Name, terms: Terms) {
   claim are_added(old spots, spots, contract, terms.length, terms.spot_count)
 
   for done in 0..terms.spot_count {
-    invariant are_added(old spots, spots, contract, terms.length, done)
-
     spots.insert(SpotId { contract, number: done + 1 }, Spot(terms.length))
   }
 }
@@ -207,9 +205,7 @@ spec fn is_waiting_on(state: State, id: SpotId, break_name: Name) -> Bool {
 fn send_spots(edit spots: SpotTable, entries: [Entry], name: Name, span: Span) {
   claim are_sent(old spots, spots, entries, name, span)
 
-  for done, entry in entries {
-    invariant are_sent(old spots, spots, entries[..done], name, span)
-
+  for entry in entries {
     var spot = spots.get(entry.spot) else panic("a spot is never removed")
     spot.send(name, span)
     spots.put(entry.spot, spot)
@@ -294,9 +290,7 @@ fn move_break(edit state: State, name: Name, start: Moment, now: Moment) -> Line
 fn move_spots(edit spots: SpotTable, entries: [Entry], span: Span, now: Moment) {
   claim are_moved(old spots, spots, entries, span, now)
 
-  for done, entry in entries {
-    invariant are_moved(old spots, spots, entries[..done], span, now)
-
+  for entry in entries {
     var spot = spots.get(entry.spot) else panic("a spot is never removed")
     spot.move_to(span, now)
     spots.put(entry.spot, spot)

@@ -50,8 +50,10 @@ fn offers(state: State, local: LocalSpan) -> List<Entry> {
       candidates.any(it => takes_turn_of(state, it.entry.spot, owed.spot))
     }
   } by {
-    // The spot's contract is among those that were asked, and it made an offer.
+    // The spot's contract is among those that were asked.
     prove not_ended.has(owed.spot.contract)
+
+    // It made an offer.
     prove candidate(state, owed.spot.contract, local) is some(it) and candidates.has(it)
   }
 
@@ -103,12 +105,7 @@ fn candidate(state: State, name: Name, local: LocalSpan) -> Candidate? {
   contract = state.contract(name)
   terms = contract.terms
   if breaches.broken_by_time(terms, local) is not none { return none }
-  last = terms.last_released(local.day.date)
-  prove every id: SpotId {
-    (id.number <= last) == (not terms.is_paced or terms.is_due(id.number, local.day.date))
-  }
-
-  number = try next_spot(state, name, last)
+  number = try next_spot(state, name, terms.last_released(local.day.date))
   spot = SpotId { contract: name, number }
   if breaches.broken_by_spot(state, terms, local, spot, none) is not none { return none }
 
