@@ -7,8 +7,9 @@ import ./names { Name, SpotId }
 import ./refusal { Term }
 import ./state { State }
 
-// The first term that the spot would break. A new term goes in one of the two functions below. They
-// are apart so that filling a break can rule a contract out before it looks for a spot.
+// The first term that the spot would break. A new term goes in one of the two functions below, and
+// in `is_within_terms`. There are two so that filling a break can rule a contract out before it
+// looks for a spot.
 pub fn broken_term(state: State, local: LocalSpan, id: SpotId, moving: Name?) -> Term? {
   claim (result is none) == is_within_terms(state, local, id, moving)
 
